@@ -1,0 +1,99 @@
+// A tree of standings. Nothing here recurses at run time, so it may have any depth.
+import ./standing { Standing }
+
+// Nodes are numbered in the order that they were added, so a parent's number is below its child's.
+pub const root = 0
+
+type Node { parent: Int, standing: Standing }
+
+pub type Tree { nodes: List<Node> }
+  claim @nodes.size > 0 and @nodes[root].parent == -1
+  claim every node in 1..@nodes.size { 0 <= @nodes[node].parent < node }
+
+pub fn Tree.new() -> Tree {
+  // The root has no siblings, so its standing is never compared.
+  Tree { nodes: [Node { parent: -1, standing: Standing { ticks: 0, shares: 1 } }] }
+}
+
+pub fn Tree.has(self, node: Int) -> Bool { 0 <= node < @nodes.size }
+
+// Returns the new node. Add siblings oldest first, since that's what breaks a tie.
+pub fn Tree.add(edit self, parent: Int, standing: Standing) -> Int {
+  require @has(parent)
+  claim @has(result) and not (old self).has(result) and @parent(result) == parent
+
+  // A new subgroup changes no comparison between the groups that were there.
+  claim every a in 0..result {
+    every b in 0..result { @outranks(a, b) == (old self).outranks(a, b) }
+  }
+
+  @nodes.push(Node { parent, standing })
+  @nodes.size - 1
+}
+
+pub fn Tree.parent(self, node: Int) -> Int {
+  require @has(node)
+
+  @nodes[node].parent
+}
+
+pub fn Tree.standing(self, node: Int) -> Standing {
+  require @has(node)
+
+  @nodes[node].standing
+}
+
+pub fn Tree.outranks(self, node: Int, sibling: Int) -> Bool {
+  require @has(node), @has(sibling)
+
+  (ours, theirs) = (@standing(node), @standing(sibling))
+  ours.beats(theirs) or (not theirs.beats(ours) and node < sibling)
+}
+
+// True if `node` is `top`, or is anywhere beneath it.
+pub spec fn Tree.is_within(self, node: Int, top: Int) -> Bool {
+  decreases node + 1
+  claim if result { @has(node) and 0 <= top <= node }
+
+  @has(node) and (node == top or (node != root and @is_within(@parent(node), top)))
+}
+
+pub spec fn Tree.are_siblings(self, a: Int, b: Int) -> Bool {
+  @has(a) and @has(b) and a != b and @parent(a) == @parent(b)
+}
+
+// Returns the two siblings at which the paths down to `a` and to `b` part. It's none if one of the
+// two nodes is within the other.
+pub fn Tree.fork(self, a: Int, b: Int) -> (Int, Int)? {
+  require @has(a), @has(b)
+  claim terminates
+  claim match result {
+    some((a_side, b_side)) =>
+      @are_siblings(a_side, b_side) and @is_within(a, a_side) and @is_within(b, b_side)
+    none => @is_within(a, b) or @is_within(b, a)
+  }
+
+  var a_side = a, b_side = b
+  while @parent(a_side) != @parent(b_side) {
+    invariant @is_within(a, a_side) and @is_within(b, b_side)
+    invariant a_side == a or a_side > @parent(b_side)
+    invariant b_side == b or b_side > @parent(a_side)
+    invariant a_side != b_side or a_side == a or b_side == b
+    decreases a_side + b_side
+
+    if @parent(a_side) > @parent(b_side) {
+      proof within_parent(self, a, a_side)
+      a_side = @parent(a_side)
+    } else {
+      proof within_parent(self, b, b_side)
+      b_side = @parent(b_side)
+    }
+  }
+
+  if a_side == b_side { none } else { (a_side, b_side) }
+}
+
+proof fn within_parent(tree: Tree, node: Int, top: Int) {
+  require tree.is_within(node, top), top != root
+  claim tree.is_within(node, tree.parent(top))
+}

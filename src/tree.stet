@@ -1,6 +1,8 @@
 // A tree of standings. Nothing here recurses at run time, so it may have any depth.
 import ./standing { Standing }
 
+part tree_proofs
+
 // Nodes are numbered in the order that they were added, so a parent's number is below its child's.
 pub const root = 0
 
@@ -45,6 +47,8 @@ pub fn Tree.standing(self, node: Int) -> Standing {
 
 pub fn Tree.outranks(self, node: Int, sibling: Int) -> Bool {
   require @has(node), @has(sibling)
+  claim if @standing(node).beats(@standing(sibling)) { result }
+  claim if @standing(sibling).beats(@standing(node)) { not result }
 
   (ours, theirs) = (@standing(node), @standing(sibling))
   ours.beats(theirs) or (not theirs.beats(ours) and node < sibling)
@@ -93,7 +97,87 @@ pub fn Tree.fork(self, a: Int, b: Int) -> (Int, Int)? {
   if a_side == b_side { none } else { (a_side, b_side) }
 }
 
-proof fn within_parent(tree: Tree, node: Int, top: Int) {
-  require tree.is_within(node, top), top != root
-  claim tree.is_within(node, tree.parent(top))
+// Returns each node's children, the best first.
+fn Tree.ranked_children(self) -> List<List<Int>> {
+  claim are_ranked_children(self, result)
+
+  var children = List.filled(@nodes.size, List<Int>())
+  for node in 1..@nodes.size {
+    invariant children.size == @nodes.size
+    invariant every parent, list in children { lists_children(self, list, parent, node) }
+
+    children[@parent(node)].push(node)
+  }
+
+  for parent in 0..children.size {
+    invariant children.size == @nodes.size
+    invariant every at, list in children { lists_children(self, list, at, @nodes.size) }
+    invariant every at in 0..parent { is_ranked(self, children[at]) }
+
+    @rank(edit children[parent])
+  }
+
+  children
+}
+
+fn Tree.rank(self, edit siblings: List<Int>) {
+  proved require every node in siblings { @has(node) }
+  proved require has_no_repeats(siblings)
+  claim is_permutation(siblings, old siblings) and is_ranked(self, siblings)
+
+  prove every a in siblings {
+    every b in siblings {
+      every c in siblings {
+        not (@outranks(a, b) and @outranks(b, a))
+          and (not @outranks(a, c) or @outranks(a, b) or @outranks(b, c))
+      }
+    }
+  } by {
+    outranks_is_an_order(self, a, b, c)
+  }
+
+  siblings.sort_with((a, b) => @outranks(a, b))
+}
+
+// Walks down from the root, taking the best sibling first, and returns the nodes in that order.
+pub fn Tree.walk(self) -> List<Int> {
+  // Every node is there, once.
+  claim every node in 0..@nodes.size { result.has(node) }
+  claim every i, node in result {
+    @has(node) and every j in 0..i { result[j] != node }
+  }
+
+  // If a node outranks its sibling, all that's within it comes before all that's within the
+  // sibling.
+  claim every winner in 0..@nodes.size {
+    every loser in 0..@nodes.size {
+      if @are_siblings(winner, loser) and @outranks(winner, loser) {
+        every i, a in result {
+          every j, b in result {
+            if @is_within(a, winner) and @is_within(b, loser) { i < j }
+          }
+        }
+      }
+    }
+  } by {
+    winners_come_first(self, result, winner, loser)
+  }
+
+  children = @ranked_children()
+  var visited = List<Int>()
+  var pending: List<Int> = [root]  // The best is last.
+  prove every node in 0..@nodes.size { @is_within(node, root) } by { within_root(self, node) }
+  while not pending.is_empty() {
+    invariant is_in_order(self, visited, pending)
+    invariant misses_nothing(self, visited, pending)
+
+    spec (seen, left) = (visited, pending)
+    node = pending.remove(pending.size - 1)
+    visited.push(node)
+    pending.append(children[node].reversed())
+    proof visit_keeps_order(self, seen, left, children[node].reversed())
+    proof visit_misses_nothing(self, seen, left, children[node].reversed())
+  }
+
+  visited
 }

@@ -1,11 +1,14 @@
 // Who is calling, and which tables they may reach.
 
+import error
 import json { Json }
 import keys
 import sql { Row }
 import server/auth
-import server/http { Staff }
+import server/http { SignedIn, Staff }
 import server/tables
+import ./group { Group }
+import ./timeline { Turn }
 
 // ## Callers
 
@@ -37,6 +40,20 @@ pub fn sign_in(request: http.SignInRequest, admin_token: keys.Key) -> auth.SignI
   })
 }
 
+pub fn account_id(caller: SignedIn<Text>) -> Int {
+  caller.id.to_int() else panic("sign_in gives a number")
+}
+
+pub fn is_administrator(caller: SignedIn<Text>) -> Bool { caller.role == Int(Role.administrator) }
+
+// Fails with 403 unless the caller manages the last group of `lineage`. Its head does, and so do
+// the heads above it and the administrators.
+pub fn check_manages(caller: SignedIn<Text>, lineage: [Group]) {
+  if not (is_administrator(caller) or lineage.any(above => above.head_id == account_id(caller))) {
+    fail error.forbidden("That's for a head higher up the tree.", code: "not_head")
+  }
+}
+
 // ## Tables
 
 pub type Accounts {}
@@ -47,3 +64,15 @@ pub fn accounts() -> sql.Rows<Accounts> { Accounts.rows().read_only() }
 pub fn accounts_to_change(_: Administrator) -> sql.Writable<Accounts, sql.Everyone> {
   Accounts.rows()
 }
+
+// A group never moves, or it could leave its past use behind.
+pub type Groups {}
+
+Groups is tables.Shared {
+  name = "share_group"
+  fixed = ["parent_id"]
+}
+
+pub fn groups() -> sql.Rows<Groups> { Groups.rows().read_only() }
+
+pub fn groups_to_change(_: Turn) -> sql.Writable<Groups, sql.Everyone> { Groups.rows() }

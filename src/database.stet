@@ -21,5 +21,33 @@ pub Migrations is db.Schema {
         insert into account (name, role) values ('admin', 'administrator')
         """,
     ),
+    db.step(
+      "create_timeline",
+      """
+        create table timeline (
+          is_only_row boolean primary key default true check (is_only_row),
+          revision bigint not null,
+          at timestamptz not null);
+        insert into timeline (revision, at) values (0, 'epoch')
+        """,
+    ),
+    // A parent's id is below its child's, so the groups can't form a circle.
+    db.step(
+      "create_share_group",
+      """
+        create table share_group (
+          id bigserial primary key,
+          parent_id bigint references share_group check (parent_id < id),
+          name text not null,
+          head_id bigint references account,
+          creator_id bigint not null references account,
+          shares bigint not null check (shares > 0),
+          own_shares bigint not null check (own_shares > 0),
+          constraint one_root check ((parent_id is null) = (id = 1)),
+          unique (parent_id, name));
+        create index group_by_creator on share_group (creator_id);
+        insert into share_group (name, creator_id, shares, own_shares) values ('Cluster', 1, 1, 1)
+        """,
+    ),
   ]
 }

@@ -11,9 +11,11 @@ import server/http
 import ./access { Role }
 import ./accounts
 import ./database
+import ./groups
 
 fn add_routes(edit router: http.Router<Text>) {
   accounts.add_routes(edit router)
+  groups.add_routes(edit router)
   router.health("/healthz", () => true)
 }
 
@@ -27,18 +29,19 @@ pub fn main() {
     fail config.invalid("ADMIN_TOKEN", "it's under 16 bytes, so it could be guessed")
   }
 
+  quota = groups.Quota { groups_per_head: settings.int("GROUPS_PER_HEAD", min: 0) else 10_000 }
   http_config = http.Config { max_body: 65_536, staff_role: Int(Role.administrator) }
 
   // Check the settings first, since a migration can't be undone.
   http_config.validate(host)
 
-  // Transactions behave as if they ran one at a time, across all copies of the server. So what a
-  // handler has checked is still true when it commits.
-  var opened = db.open_from_settings(db.all_serializable())
+  // Writers wait for a turn (timeline.stet). If they were serializable instead, any two that finish
+  // a job would conflict at the root, and have to start again.
+  var opened = db.open_from_settings(db.all_read_committed())
   opened.migrate<database.Migrations>()
 
   cores.each(config.core_count(port), _ => {
-    with Db = opened {
+    with Db = opened, settings.Given = settings.give(quota) {
       http.serve(
         host,
         port,

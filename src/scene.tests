@@ -3,7 +3,7 @@
 import json
 import keys { FakeKeys }
 import server/db { Schema }
-import server/scenarios { TestClient, as_user }
+import server/scenarios { Reply, TestClient, as_user }
 import server/test_db
 import ./database
 import ./main
@@ -15,7 +15,9 @@ pub fn secrets() -> FakeKeys {
   FakeKeys.with_keys([("DATABASE_URL", "".bytes), ("ADMIN_TOKEN", admin_token.bytes)])
 }
 
-pub fn with_server(scene: fn()) { test_db.run(main.main, database.Migrations.steps, scene) }
+pub fn with_server(settings: [Str] = [], scene: fn()) {
+  test_db.run(main.main, database.Migrations.steps, settings: settings, scene)
+}
 
 fn with_token(name: Str, token: Str) -> TestClient {
   as_user(name).with_header("authorization", "Bearer {token}")
@@ -30,4 +32,22 @@ pub fn add_person(name: Str, role: Str = "researcher") -> Person {
   id = admin().post("/accounts", body).int_at("id")
   token = admin().post("/accounts/{id}/token", "").text_at("token")
   Person { id, client: with_token(name, token) }
+}
+
+// The root group's id.
+pub const cluster = 1
+
+pub fn post_group(
+  by: TestClient,
+  parent_id: Int,
+  name: Str,
+  shares: Int,
+  head_id: Int? = none,
+) -> Reply {
+  body = json.object().put("parent_id", parent_id).put("name", name).put("shares", shares)
+  by.post("/groups", body.put("head_id", head_id).finish())
+}
+
+pub fn add_group(parent_id: Int, name: Str, shares: Int = 1, head_id: Int? = none) -> Int {
+  post_group(admin(), parent_id, name, shares, head_id).int_at("id")
 }

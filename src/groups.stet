@@ -1,0 +1,101 @@
+// The routes that show the tree of groups, and divide it into shares.
+import error
+import json { Json }
+import settings
+import sql { Row }
+import server/db { Page, Tx }
+import server/http { Created, SignedIn }
+import server/owned
+import server/row
+import server/verbs { Verbs }
+import ./access
+import ./group { Group, Name }
+import ./standing { Shares }
+import ./timeline
+
+pub fn add_routes(edit router: http.Router<Text>) {
+  router.read("GET /groups", list_groups)
+  router.query("GET /groups/:id", show_group)
+  router.change("POST /groups", create_group)
+}
+
+data GroupView { id: Int, parent_id: Int?, name: Text, head_id: Int?, shares: Int, own_shares: Int }
+
+GroupView is Json { writes_null = true }
+
+fn view(shown: Group) -> GroupView {
+  GroupView {
+    id: shown.id,
+    parent_id: shown.parent_id,
+    name: shown.name,
+    head_id: shown.head_id,
+    shares: shown.shares,
+    own_shares: shown.own_shares,
+  }
+}
+
+data Filter is http.Query { parent_id: Int? = none }
+
+fn list_groups(_: SignedIn<Text>, filter: Filter, paging: owned.Wanted<1000>) -> Page<GroupView> {
+  var rows = access.groups()
+  if filter.parent_id is some(parent_id) { rows = rows.where("parent_id = {parent_id}") }
+  page = db.page<Group>(rows, "id", paging.page())
+  Page { items: page.items.map(view), next: page.next }
+}
+
+fn show_group(_: SignedIn<Text>, edit tx: Tx, id: Int) -> GroupView {
+  view(group.find(edit tx, id))
+}
+
+data NewGroup is Json {
+  parent_id: Int,
+  name: Name,
+  shares: Shares,
+  own_shares: Shares = 1,
+  head_id: Int? = none,
+}
+
+data Added is Json, Row { id: Int }
+
+fn create_group(caller: SignedIn<Text>, edit tx: Tx, new: NewGroup) -> Created<Added> {
+  turn = timeline.take_turn(edit tx)
+  access.check_manages(caller, group.lineage(edit tx, new.parent_id))
+  check_head(edit tx, new.head_id)
+  check_quota(edit tx, caller)
+
+  added = tx.execute_one<Added>("""
+    insert into {access.groups_to_change(turn)}
+      (parent_id, name, head_id, shares, own_shares, creator_id)
+    values ({new.parent_id}, {new.name}, {new.head_id}, {new.shares}, {new.own_shares},
+      {access.account_id(caller)})
+    on conflict (parent_id, name) do nothing returning id
+    """)
+  Created(added else fail name_taken())
+}
+
+fn name_taken() -> error.Error {
+  error.conflict("A sibling has that name.", code: "name_taken")
+}
+
+fn check_head(edit tx: Tx, head_id: Int?) {
+  id = head_id else return
+  if tx.one<Int>("select id from {access.accounts()} where id = {id}") is none {
+    fail error.bad_request("The head has no account.", code: "unknown_head")
+  }
+}
+
+// Everyone's queue is slowed by each group, so one head can't add them without end.
+pub data Quota { groups_per_head: Int }
+
+fn check_quota(edit tx: Tx, caller: SignedIn<Text>) {
+  if access.is_administrator(caller) { return }
+
+  created = row.required(
+    tx.one<Int>(
+      "select count(*) from {access.groups()} where creator_id = {access.account_id(caller)}"
+    )
+  )
+  if created >= settings.Given<Quota>.get().groups_per_head {
+    fail error.conflict("You've created as many groups as a head may.", code: "too_many_groups")
+  }
+}

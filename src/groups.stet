@@ -17,6 +17,7 @@ pub fn add_routes(edit router: http.Router<Text>) {
   router.read("GET /groups", list_groups)
   router.query("GET /groups/:id", show_group)
   router.change("POST /groups", create_group)
+  router.change("PATCH /groups/:id", change_group)
 }
 
 data GroupView { id: Int, parent_id: Int?, name: Text, head_id: Int?, shares: Int, own_shares: Int }
@@ -71,6 +72,35 @@ fn create_group(caller: SignedIn<Text>, edit tx: Tx, new: NewGroup) -> Created<A
     on conflict (parent_id, name) do nothing returning id
     """)
   Created(added else fail name_taken())
+}
+
+data Terms is Json { name: Name, head_id: Int?, shares: Shares, own_shares: Shares }
+
+fn change_group(caller: SignedIn<Text>, edit tx: Tx, id: Int, patch: http.Patch<Terms>) {
+  turn = timeline.take_turn(edit tx)
+  lineage = group.lineage(edit tx, id)
+  access.check_manages(caller, lineage)
+
+  (above, current) = (lineage[..lineage.size - 1], lineage[lineage.size - 1])
+  Terms { name, head_id, shares, own_shares } = patch.applied_to(Terms {
+    name: current.name,
+    head_id: current.head_id,
+    shares: current.shares,
+    own_shares: current.own_shares,
+  })
+
+  // A head divides the group's share, but doesn't decide how large it is, or who holds it.
+  if shares != current.shares or head_id != current.head_id { access.check_manages(caller, above) }
+  check_head(edit tx, head_id)
+
+  namesake = tx.one<Int>("""
+    select id from {access.groups()}
+    where parent_id = {current.parent_id} and name = {name} and id <> {id}
+    """)
+  if namesake is not none { fail name_taken() }
+
+  changed = Group { ..current, name, head_id, shares, own_shares }
+  tx.save(access.groups_to_change(turn), current, changed)
 }
 
 fn name_taken() -> error.Error {

@@ -54,3 +54,42 @@ test "a head has a quota of groups, and an administrator has none" {
     expect post_group(admin(), science, "Biology", 1).status() == 201
   })
 }
+
+test "a group's shares and head are set from above, and never by its own head" {
+  with_server(() => {
+    (dean, ann, bo) = (add_person("dean"), add_person("ann"), add_person("bo"))
+    science = add_group(cluster, "Science", 60, head_id: dean.id)
+    physics = "/groups/{add_group(science, "Physics", 3, head_id: ann.id)}"
+
+    expect ann.client.patch(physics, `{"shares":9}`).status() == 403
+    expect ann.client.patch(physics, `{"head_id":null}`).status() == 403
+    expect ann.client.patch("/groups/{science}", `{"own_shares":2}`).status() == 403
+    expect dean.client.patch("/groups/{science}", `{"shares":61}`).status() == 403
+    expect bo.client.patch(physics, `{"name":"Mine"}`).status() == 403
+    expect admin().get(physics).int_at("shares") == 3
+
+    expect ann.client.patch(physics, `{"name":"Optics","own_shares":5}`).status() == 204
+    expect dean.client.patch(physics, "\{\"shares\":9,\"head_id\":{bo.id}}").status() == 204
+    shown = admin().get(physics)
+    expect shown.text_at("name") == "Optics"
+    expect shown.int_at("shares") == 9 and shown.int_at("own_shares") == 5
+
+    // The last head has lost her rights.
+    expect ann.client.patch(physics, `{"own_shares":6}`).status() == 403
+    expect bo.client.patch(physics, `{"own_shares":6}`).status() == 204
+  })
+}
+
+test "a change can't move a group, or give it what a new one couldn't have" {
+  with_server(() => {
+    science = "/groups/{add_group(cluster, "Science")}"
+    _ = add_group(cluster, "Arts")
+    expect admin().patch(science, `{"name":"Arts"}`).text_at("code") == "name_taken"
+    for body in [`{"parent_id":3}`, `{"shares":0}`, `{"head_id":99}`] {
+      expect admin().patch(science, body).status() == 400
+    }
+
+    expect admin().patch("/groups/99", `{"shares":2}`).status() == 404
+    expect admin().patch("/groups/{cluster}", `{"name":"Borealis"}`).status() == 204
+  })
+}

@@ -7,6 +7,7 @@ import sql { Row }
 import server/auth
 import server/http { SignedIn, Staff }
 import server/tables
+import server/verbs
 import ./group { Group }
 import ./timeline { Turn }
 
@@ -17,6 +18,11 @@ pub type Role = researcher | scheduler | administrator
 pub Role is Json
 pub Role is Row
 
+const scheduler_rank = 1
+expect scheduler_rank == Int(Role.scheduler)
+
+// An administrator counts as one too.
+pub type Scheduler = verbs.HasRole<Text, scheduler_rank>
 pub type Administrator = Staff<Text>
 
 // The first migration adds this account.
@@ -76,3 +82,14 @@ Groups is tables.Shared {
 pub fn groups() -> sql.Rows<Groups> { Groups.rows().read_only() }
 
 pub fn groups_to_change(_: Turn) -> sql.Writable<Groups, sql.Everyone> { Groups.rows() }
+
+pub type Jobs {}
+
+Jobs is tables.Shared {
+  name = "job"
+  fixed = ["group_id"]
+}
+
+pub fn jobs() -> sql.Rows<Jobs> { Jobs.rows().read_only() }
+
+pub fn jobs_to_change(_: Scheduler, _: Turn) -> sql.Writable<Jobs, sql.Everyone> { Jobs.rows() }

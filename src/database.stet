@@ -49,5 +49,20 @@ pub Migrations is db.Schema {
         insert into share_group (name, creator_id, shares, own_shares) values ('Cluster', 1, 1, 1)
         """,
     ),
+    db.step(
+      "create_job",
+      """
+        create table job (
+          id text primary key,
+          group_id bigint not null references share_group,
+          state text not null,
+          arrived_revision bigint not null,
+          arrived_at timestamptz not null,
+          left_revision bigint check ((left_revision is null) = (state = 'waiting')),
+          left_at timestamptz check ((left_at is null) = (state = 'waiting')),
+          started_at timestamptz);
+        create unique index waiting_job on job (arrived_revision) where state = 'waiting'
+        """,
+    ),
   ]
 }

@@ -12,10 +12,12 @@ import ./access { Role }
 import ./accounts
 import ./database
 import ./groups
+import ./jobs
 
 fn add_routes(edit router: http.Router<Text>) {
   accounts.add_routes(edit router)
   groups.add_routes(edit router)
+  jobs.add_routes(edit router)
   router.health("/healthz", () => true)
 }
 

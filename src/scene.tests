@@ -51,3 +51,9 @@ pub fn post_group(
 pub fn add_group(parent_id: Int, name: Str, shares: Int = 1, head_id: Int? = none) -> Int {
   post_group(admin(), parent_id, name, shares, head_id).int_at("id")
 }
+
+pub fn post_job(id: Str, group_id: Int) -> Reply {
+  admin().post("/jobs", json.object().put("id", id).put("group_id", group_id).finish())
+}
+
+pub fn submit(id: Str, group_id: Int) { expect post_job(id, group_id).status() == 201 }

@@ -1,0 +1,82 @@
+// A computing job, as the scheduler has reported it.
+import error
+import json { Json }
+import sql { Row }
+import server/db { Tx }
+import server/row_ids
+import ./access
+import ./timeline { Turn }
+
+// The scheduler's own id. It has to go in a path as it is, so it can't be "." or "..".
+pub type JobId = Text
+  where is_job_id(it), "must be 1 to 100 letters, digits or _-.:, and not begin with a dot"
+
+fn is_job_id(text: Str) -> Bool {
+  1 <= text.size <= 100
+    and not text.starts_with(".")
+    and text.bytes.all(c => c.is_letter() or c.is_digit() or c is '_' | '-' | '.' | ':')
+}
+
+pub type State = waiting | running | canceled
+pub State is Json
+pub State is Row
+
+pub data Job is Row {
+  id: Text,
+  group_id: Int,
+  state: State,
+
+  // The turn in which the service first heard of it, and the one in which it stopped waiting.
+  arrived_revision: Int,
+  arrived_at: Moment,
+  left_revision: Int? = none,
+  left_at: Moment? = none,
+
+  started_at: Moment? = none,
+}
+
+pub fn Job.new(id: JobId, group_id: Int, turn: Turn) -> Job {
+  Job { id, group_id, state: :waiting, arrived_revision: turn.revision, arrived_at: turn.at }
+}
+
+pub fn Job.started(self, turn: Turn) -> Job {
+  if @started_at is not none { return self }
+  if @state != :waiting { fail not_waiting() }
+  Job { ..@moved_to(:running, turn), started_at: turn.at }
+}
+
+// A running job has used some minutes, so it has to be posted as finished instead.
+pub fn Job.canceled(self, turn: Turn) -> Job {
+  if @state is not :waiting | :canceled { fail not_waiting() }
+  @moved_to(:canceled, turn)
+}
+
+fn Job.moved_to(self, state: State, turn: Turn) -> Job {
+  if @state != :waiting { return Job { ..self, state } }
+  Job { ..self, state, left_revision: turn.revision, left_at: turn.at }
+}
+
+fn not_waiting() -> error.Error {
+  error.conflict("That job isn't waiting.", code: "not_waiting")
+}
+
+pub fn find(edit tx: Tx, id: JobId) -> Job {
+  tx.find<Job>(access.jobs(), id) else fail error.not_found("There's no such job.")
+}
+
+pub data JobView { id: Text, group_id: Int, state: State, arrived_at: Moment, started_at: Moment? }
+
+pub JobView is Json { writes_null = true }
+
+// A job is never deleted, so its id is safe to repeat.
+pub JobView is row_ids.Searchable { skip id }
+
+pub fn Job.view(self) -> JobView {
+  JobView {
+    id: @id,
+    group_id: @group_id,
+    state: @state,
+    arrived_at: @arrived_at,
+    started_at: @started_at,
+  }
+}

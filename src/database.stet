@@ -64,5 +64,22 @@ pub Migrations is db.Schema {
         create unique index waiting_job on job (arrived_revision) where state = 'waiting'
         """,
     ),
+    db.step(
+      "add_usage",
+      """
+        alter table share_group
+          add minutes bigint not null default 0,
+          add ticks bigint not null default 0,
+          add week bigint not null default 0,
+          add own_minutes bigint not null default 0,
+          add own_ticks bigint not null default 0,
+          add own_week bigint not null default 0;
+        alter table job
+          add minutes bigint check (minutes >= 0),
+          add finished_at timestamptz,
+          add constraint known_state check (state in ('waiting', 'running', 'canceled', 'finished')),
+          add constraint minutes_once_finished check ((minutes is not null) = (state = 'finished'))
+        """,
+    ),
   ]
 }

@@ -3,7 +3,8 @@ import error
 import sql { Row }
 import server/db { Tx }
 import ./access
-import ./standing { Shares }
+import ./standing { Shares, Standing }
+import ./usage { Charge, Minutes, Ticks, Usage, Week }
 
 pub type Name = Text where 1 <= it.char_count() <= 100 and not it.is_blank()
 
@@ -14,6 +15,71 @@ pub data Group is Row {
   head_id: Int?,
   shares: Shares,      // Its entitlement against its siblings.
   own_shares: Shares,  // The entitlement of its own jobs against its subgroups.
+  total: Usage,        // What its own jobs and all of those beneath it have used.
+
+  // The Usage of its own jobs, field by field, since each needs a column with a name of its own.
+  own_minutes: Minutes,
+  own_ticks: Ticks,
+  own_week: Week,
+} where own_ticks <= own_minutes * usage.ticks_per_minute
+
+pub fn Group.own(self) -> Usage {
+  Usage { minutes: @own_minutes, ticks: @own_ticks, week: @own_week }
+}
+
+pub fn Group.standing(self, week: Week) -> Standing {
+  Standing { ticks: @total.ticks_in(week), shares: @shares }
+}
+
+spec fn has_room(line: [Group], charge: Charge) -> Bool {
+  every was in line {
+    max(was.total.minutes, was.own_minutes) + charge.minutes <= usage.max_minutes
+  }
+}
+
+// Returns a lineage as it is once a job of its last group has finished.
+pub fn charged(line: [Group], charge: Charge) -> List<Group> {
+  claim if has_room(line, charge) { succeeds }
+  claim if succeeds {
+    result.size == line.size and every at, was in line {
+      result[at].id == was.id
+        and result[at].shares == was.shares
+        and result[at].total == was.total.plus(charge)
+        and result[at].total.minutes == was.total.minutes + charge.minutes
+        and result[at].own_minutes
+          == was.own_minutes + if at == line.size - 1 { charge.minutes } else { 0 }
+    }
+  }
+
+  var after = List<Group>()
+  for at, was in line { after.push(was.plus(charge, is_own: at == line.size - 1)) }
+  after
+}
+
+fn Group.plus(self, charge: Charge, is_own: Bool) -> Group {
+  own = if is_own { @own().plus(charge) } else { @own() }
+  Group {
+    ..self,
+    total: @total.plus(charge),
+    own_minutes: own.minutes,
+    own_ticks: own.ticks,
+    own_week: own.week,
+  }
+}
+
+// A job costs a group the same standing whether it's the group's own or any subgroup's, at any
+// depth.
+pub proof fn subgroups_hide_no_use(
+  one: [Group],
+  other: [Group],
+  at: Size,
+  charge: Charge,
+  week: Week,
+) {
+  require at < one.size, at < other.size, one[at] == other[at]
+  require has_room(one, charge), has_room(other, charge)
+  require week >= max(one[at].total.week, charge.week)
+  claim charged(one, charge)[at].standing(week) == charged(other, charge)[at].standing(week)
 }
 
 // Returns the groups from the root down to this one, or fails with 404.

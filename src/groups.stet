@@ -12,19 +12,30 @@ import ./access
 import ./group { Group, Name }
 import ./standing { Shares }
 import ./timeline
+import ./usage { Week }
 
 pub fn add_routes(edit router: http.Router<Text>) {
-  router.read("GET /groups", list_groups)
+  router.query("GET /groups", list_groups)
   router.query("GET /groups/:id", show_group)
   router.change("POST /groups", create_group)
   router.change("PATCH /groups/:id", change_group)
 }
 
-data GroupView { id: Int, parent_id: Int?, name: Text, head_id: Int?, shares: Int, own_shares: Int }
+data GroupView {
+  id: Int,
+  parent_id: Int?,
+  name: Text,
+  head_id: Int?,
+  shares: Int,
+  own_shares: Int,
+  processor_minutes: Int,
+  own_processor_minutes: Int,
+  faded_minutes: F64,
+}
 
 GroupView is Json { writes_null = true }
 
-fn view(shown: Group) -> GroupView {
+fn view(shown: Group, week: Week) -> GroupView {
   GroupView {
     id: shown.id,
     parent_id: shown.parent_id,
@@ -32,20 +43,29 @@ fn view(shown: Group) -> GroupView {
     head_id: shown.head_id,
     shares: shown.shares,
     own_shares: shown.own_shares,
+    processor_minutes: shown.total.minutes,
+    own_processor_minutes: shown.own_minutes,
+    faded_minutes: usage.in_minutes(shown.total.ticks_in(week)),
   }
 }
 
 data Filter is http.Query { parent_id: Int? = none }
 
-fn list_groups(_: SignedIn<Text>, filter: Filter, paging: owned.Wanted<1000>) -> Page<GroupView> {
+fn list_groups(
+  _: SignedIn<Text>,
+  edit tx: Tx,
+  filter: Filter,
+  paging: owned.Wanted<1000>,
+) -> Page<GroupView> {
   var rows = access.groups()
   if filter.parent_id is some(parent_id) { rows = rows.where("parent_id = {parent_id}") }
-  page = db.page<Group>(rows, "id", paging.page())
-  Page { items: page.items.map(view), next: page.next }
+  page = tx.page<Group>(rows, "id", paging.page())
+  week = timeline.now(edit tx).week()
+  Page { items: page.items.map(item => view(item, week)), next: page.next }
 }
 
 fn show_group(_: SignedIn<Text>, edit tx: Tx, id: Int) -> GroupView {
-  view(group.find(edit tx, id))
+  view(group.find(edit tx, id), timeline.now(edit tx).week())
 }
 
 data NewGroup is Json {

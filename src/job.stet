@@ -6,6 +6,7 @@ import server/db { Tx }
 import server/row_ids
 import ./access
 import ./timeline { Turn }
+import ./usage { Minutes }
 
 // The scheduler's own id. It has to go in a path as it is, so it can't be "." or "..".
 pub type JobId = Text
@@ -17,7 +18,7 @@ fn is_job_id(text: Str) -> Bool {
     and text.bytes.all(c => c.is_letter() or c.is_digit() or c is '_' | '-' | '.' | ':')
 }
 
-pub type State = waiting | running | canceled
+pub type State = waiting | running | canceled | finished
 pub State is Json
 pub State is Row
 
@@ -33,6 +34,8 @@ pub data Job is Row {
   left_at: Moment? = none,
 
   started_at: Moment? = none,
+  finished_at: Moment? = none,
+  minutes: Minutes? = none,
 }
 
 pub fn Job.new(id: JobId, group_id: Int, turn: Turn) -> Job {
@@ -51,6 +54,13 @@ pub fn Job.canceled(self, turn: Turn) -> Job {
   @moved_to(:canceled, turn)
 }
 
+// Even a canceled job can finish, since minutes that were used have to be charged.
+pub fn Job.finished(self, minutes: Minutes, finished_at: Moment, turn: Turn) -> Job {
+  require @state != :finished
+
+  Job { ..@moved_to(:finished, turn), minutes, finished_at }
+}
+
 fn Job.moved_to(self, state: State, turn: Turn) -> Job {
   if @state != :waiting { return Job { ..self, state } }
   Job { ..self, state, left_revision: turn.revision, left_at: turn.at }
@@ -64,7 +74,15 @@ pub fn find(edit tx: Tx, id: JobId) -> Job {
   tx.find<Job>(access.jobs(), id) else fail error.not_found("There's no such job.")
 }
 
-pub data JobView { id: Text, group_id: Int, state: State, arrived_at: Moment, started_at: Moment? }
+pub data JobView {
+  id: Text,
+  group_id: Int,
+  state: State,
+  arrived_at: Moment,
+  started_at: Moment?,
+  finished_at: Moment?,
+  processor_minutes: Minutes?,
+}
 
 pub JobView is Json { writes_null = true }
 
@@ -78,5 +96,7 @@ pub fn Job.view(self) -> JobView {
     state: @state,
     arrived_at: @arrived_at,
     started_at: @started_at,
+    finished_at: @finished_at,
+    processor_minutes: @minutes,
   }
 }

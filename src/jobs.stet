@@ -8,6 +8,7 @@ import ./access { Scheduler }
 import ./group
 import ./job { Job, JobId, JobView }
 import ./timeline { Turn }
+import ./usage { Charge, TooManyMinutes }
 
 // A job's id makes each of these safe to repeat at any time, so they need no idempotency key.
 pub fn add_routes(edit router: http.Router<Text>) {
@@ -15,6 +16,7 @@ pub fn add_routes(edit router: http.Router<Text>) {
   router.change("POST /jobs", submit_job, key: :ignored)
   router.change("POST /jobs/:id/start", start_job, key: :ignored)
   router.change("POST /jobs/:id/cancel", cancel_job, key: :ignored)
+  router.change("POST /jobs/:id/finish", finish_job, key: :ignored)
 }
 
 fn show_job(_: SignedIn<Text>, edit tx: Tx, id: JobId) -> JobView { job.find(edit tx, id).view() }
@@ -51,4 +53,51 @@ fn cancel_job(scheduler: Scheduler, edit tx: Tx, id: JobId) -> JobView {
   canceled = known.canceled(turn)
   tx.save(access.jobs_to_change(scheduler, turn), known, canceled)
   canceled.view()
+}
+
+// That's a million processors for a week. A charge is final, so a wild figure is better refused.
+type JobMinutes = Int where 0 <= it <= 10_000_000_000
+
+data Finish is Json { group_id: Int, processor_minutes: JobMinutes, finished_at: Moment }
+
+// How far the scheduler's clock may be ahead of the database's.
+const max_clock_skew = 5m
+
+fn Finish.charge(self, now: Moment) -> Charge {
+  // No later reader can then be in an earlier week than the use that it reads.
+  claim if succeeds { result.week <= usage.week_of(now) }
+  claim if succeeds { result.minutes == @processor_minutes }
+
+  if not Moment.epoch() <= @finished_at <= now + max_clock_skew {
+    fail error.bad_request("finished_at must be between 1970 and now.", code: "bad_finish_time")
+  }
+
+  Charge { minutes: @processor_minutes, week: usage.week_of(min(@finished_at, now)) }
+}
+
+fn finish_job(scheduler: Scheduler, edit tx: Tx, id: JobId, sent: Finish) -> JobView {
+  turn = timeline.take_turn(edit tx)
+  charge = sent.charge(turn.at)
+  known = find_or_add(scheduler, edit tx, turn, id, sent.group_id)
+  if known.state == :finished {
+    if known.minutes == sent.processor_minutes and known.finished_at == sent.finished_at {
+      return known.view()
+    }
+
+    fail error.conflict("That job has finished, with other figures.", code: "already_finished")
+  }
+
+  finished = known.finished(charge.minutes, sent.finished_at, turn)
+  tx.save(access.jobs_to_change(scheduler, turn), known, finished)
+  charge_lineage(edit tx, turn, finished.group_id, charge)
+  finished.view()
+}
+
+fn charge_lineage(edit tx: Tx, turn: Turn, group_id: Int, charge: Charge) {
+  lineage = group.lineage(edit tx, group_id)
+  charged = group.charged(lineage, charge) catch TooManyMinutes(_) {
+    fail error.conflict("The cluster's total would be too large.", code: "too_many_minutes")
+  }
+
+  for at, was in lineage { tx.save(access.groups_to_change(turn), was, charged[at]) }
 }

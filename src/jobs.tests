@@ -1,6 +1,11 @@
 import keys
+import tasks
+import time
 import server/scenarios { wait }
-import ./scene { add_group, add_person, admin, cluster, post_job, submit, with_server }
+import ./scene {
+  add_group, add_person, admin, cluster, finish, one_week, post_finish, post_job, submit,
+  with_server,
+}
 
 with scenarios
 with Keys, keys.KeyChecks = scene.secrets()
@@ -44,9 +49,104 @@ test "the scheduler reports jobs, and not even their group's head may" {
       ("/jobs", `{"id":"a","group_id":2}`, 201),
       ("/jobs/a/start", "", 200),
       ("/jobs/b/cancel", "", 200),
+      (
+        "/jobs/a/finish",
+        `{"group_id":2,"processor_minutes":1,"finished_at":"2027-03-01T09:00:00Z"}`,
+        200,
+      ),
     ] {
       expect ann.client.post(path, body).status() == 403
       expect slurm.client.post(path, body).status() == status
     }
+  })
+}
+
+fn minutes_of(groups: [Int]) -> List<Int> {
+  groups.map(id => admin().get("/groups/{id}").int_at("processor_minutes"))
+}
+
+test "a finished job is charged once, to its group and to each one above it" {
+  with_server(() => {
+    (science, arts) = (add_group(cluster, "Science"), add_group(cluster, "Arts"))
+    physics = add_group(science, "Physics")
+    submit("canceled", science)
+    _ = admin().post("/jobs/canceled/cancel", "")
+    finish("canceled", science, 7)
+
+    now = Clock.now()
+    for _ in 0..2 {
+      expect post_finish("a", physics, 100, now).text_at("state") == "finished"
+    }
+
+    expect post_finish("a", physics, 99, now).text_at("code") == "already_finished"
+    expect post_finish("a", physics, 100, now - 1s).text_at("code") == "already_finished"
+    expect post_finish("a", arts, 100, now).text_at("code") == "other_group"
+    expect minutes_of([cluster, science, physics, arts]) == [107, 107, 100, 0]
+    expect admin().get("/groups/{science}").int_at("own_processor_minutes") == 7
+  })
+}
+
+test "a repeat is recognized when its time has nanoseconds" {
+  with_server(() => {
+    body =
+      `{"group_id":1,"processor_minutes":5,"finished_at":"2027-03-01T09:00:00.123456789+01:00"}`
+    for _ in 0..2 { expect admin().post("/jobs/a/finish", body).status() == 200 }
+    expect minutes_of([cluster]) == [5]
+  })
+}
+
+test "use fades from the week in which the job finished, and recorded minutes don't" {
+  with_server(() => {
+    finish("new", cluster, 100)
+    expect post_finish("late", cluster, 100, Clock.now() - one_week * 2).status() == 200
+    expect admin().get("/groups/{cluster}").json_at("faded_minutes") == "125"
+
+    scene.restart_after(one_week)
+    expect admin().get("/groups/{cluster}").json_at("faded_minutes") == "62.5"
+    expect minutes_of([cluster]) == [200]
+  })
+}
+
+test "impossible figures are refused, and leave no job behind" {
+  with_server(() => {
+    now = Clock.now()
+    for (minutes, at) in [
+      (-1, now),
+      (10_000_000_001, now),
+      (1, now + 6m),
+      (1, Moment.epoch() - 1s),
+    ] {
+      expect post_finish("a", cluster, minutes, at).status() == 400
+    }
+
+    expect admin().get("/jobs/a").status() == 404 and minutes_of([cluster]) == [0]
+    finish("a", cluster, 10_000_000_000)
+  })
+}
+
+test "a scheduler whose clock is already in next week is charged in this one" {
+  sunday = time.parse("2027-03-07T23:59:00Z") else panic("that's a time")
+  sent = Finish { group_id: cluster, processor_minutes: 1, finished_at: sunday + 2m }
+  expect sent.charge(sunday).week == usage.week_of(sunday)
+}
+
+test "jobs that are posted at once, each of them twice, add up exactly" {
+  with_server(() => {
+    science = add_group(cluster, "Science")
+    (labs, now) = ([add_group(science, "Physics"), add_group(science, "Biology")], Clock.now())
+    statuses =
+      tasks.map_index(8, i => post_finish("job{i % 4}", labs[i % 2], 1 << (i % 4), now).status())
+    expect statuses.all(status => status == 200)
+    expect minutes_of([cluster, science, labs[0], labs[1]]) == [15, 15, 5, 10]
+  })
+}
+
+test "whatever fails, a job that's posted again is charged once" {
+  set_time_limit(5m)
+  with_server(() => {
+    (lab, now) = (add_group(cluster, "Lab"), Clock.now())
+    _ = simulate(() => post_finish("a", lab, 100, now))
+    expect post_finish("a", lab, 100, now).status() == 200
+    expect minutes_of([cluster, lab]) == [100, 100]
   })
 }

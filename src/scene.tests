@@ -3,7 +3,7 @@
 import json
 import keys { FakeKeys }
 import server/db { Schema }
-import server/scenarios { Reply, TestClient, as_user }
+import server/scenarios { Reply, TestClient, as_user, kill, start, wait }
 import server/test_db
 import ./database
 import ./main
@@ -57,3 +57,21 @@ pub fn post_job(id: Str, group_id: Int) -> Reply {
 }
 
 pub fn submit(id: Str, group_id: Int) { expect post_job(id, group_id).status() == 201 }
+
+pub fn post_finish(id: Str, group_id: Int, minutes: Int, at: Moment) -> Reply {
+  body = json.object().put("group_id", group_id).put("processor_minutes", minutes)
+  admin().post("/jobs/{id}/finish", body.put("finished_at", at).finish())
+}
+
+pub fn finish(id: Str, group_id: Int, minutes: Int) {
+  expect post_finish(id, group_id, minutes, Clock.now()).status() == 200
+}
+
+pub const one_week = 168h
+
+// Time passes quickest while the server is off.
+pub fn restart_after(time: Duration) {
+  kill()
+  wait(time)
+  start([])
+}

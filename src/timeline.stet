@@ -3,9 +3,16 @@
 import sql { Row }
 import server/db { Tx }
 import server/row
+import ./usage { Week }
 
 // A point in the service's history. Each turn has the next revision, and time never goes back.
 pub data Instant is Row { revision: Int, at: Moment }
+
+pub fn Instant.week(self) -> Week { usage.week_of(@at) }
+
+pub fn now(edit tx: Tx) -> Instant {
+  row.required(tx.one<Instant>("select revision, greatest(at, now()) as at from timeline"))
+}
 
 // Shows that this transaction has its turn, so that what it reads from here on is still true when
 // it commits. Writing to a group or a job needs one.

@@ -31,6 +31,10 @@ pub fn Group.standing(self, week: Week) -> Standing {
   Standing { ticks: @total.ticks_in(week), shares: @shares }
 }
 
+pub fn Group.own_standing(self, week: Week) -> Standing {
+  Standing { ticks: @own().ticks_in(week), shares: @own_shares }
+}
+
 spec fn has_room(line: [Group], charge: Charge) -> Bool {
   every was in line {
     max(was.total.minutes, was.own_minutes) + charge.minutes <= usage.max_minutes

@@ -13,11 +13,13 @@ import ./accounts
 import ./database
 import ./groups
 import ./jobs
+import ./queue
 
 fn add_routes(edit router: http.Router<Text>) {
   accounts.add_routes(edit router)
   groups.add_routes(edit router)
   jobs.add_routes(edit router)
+  queue.add_routes(edit router)
   router.health("/healthz", () => true)
 }
 

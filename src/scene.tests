@@ -75,3 +75,9 @@ pub fn restart_after(time: Duration) {
   wait(time)
   start([])
 }
+
+// The waiting jobs' ids, with spaces between them.
+pub fn queue_order() -> Text {
+  reply = admin().get("/queue")
+  List.filled_by(reply.int_at("jobs.size"), at => reply.text_at("jobs.{at}.id")).join(" ")
+}

@@ -1,0 +1,34 @@
+// The route that gives the waiting jobs in order.
+import json { Json }
+import server/db
+import server/http { SignedIn }
+import server/verbs { Verbs }
+import ./access
+import ./group { Group }
+import ./ranking { Ranking, Waiting }
+import ./timeline
+
+pub fn add_routes(edit router: http.Router<Text>) { router.read("GET /queue", show_queue) }
+
+type Limit = Int where it >= 1
+data Wanted is http.Query { limit: Limit? = none }
+data Queue is Json { as_of: Moment, waiting: Int, jobs: List<Waiting> }
+
+// There are no pages, since the order could change between two of them.
+fn show_queue(_: SignedIn<Text>, request: http.Request, wanted: Wanted) -> Queue {
+  (now, groups, jobs) = db.snapshot(
+    tx => (
+      timeline.now(edit tx),
+      tx.all<Group>("select * from {access.groups()} order by id"),
+      tx.all<Waiting>(
+        "select id, group_id from {access.jobs()} where state = 'waiting' order by arrived_revision"
+      ),
+    )
+  )
+
+  request.compute(() => {
+    var ranked = Ranking(groups, jobs, now.week()).queue()
+    if wanted.limit is some(limit) { ranked.truncate(limit) }
+    Queue { as_of: now.at, waiting: jobs.size, jobs: ranked }
+  })
+}

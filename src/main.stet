@@ -10,6 +10,7 @@ import server/db { Db }
 import server/http
 import ./access { Role }
 import ./accounts
+import ./comparison
 import ./database
 import ./groups
 import ./jobs
@@ -20,6 +21,7 @@ fn add_routes(edit router: http.Router<Text>) {
   groups.add_routes(edit router)
   jobs.add_routes(edit router)
   queue.add_routes(edit router)
+  comparison.add_routes(edit router)
   router.health("/healthz", () => true)
 }
 

@@ -12,14 +12,14 @@ pub data Waiting is Json, Row { id: Text, group_id: Int }
 // What a node stands for, with its position in the list of groups or of jobs.
 type Member = group(Size) | own_jobs(Size) | job(Size)
 
-pub type Ranking { tree: Tree, members: List<Member>, jobs: [Waiting] }
+pub type Ranking { tree: Tree, members: List<Member>, groups: [Group], jobs: [Waiting] }
 
 // A group's own jobs all have the same standing, so the oldest goes first.
 const job_standing = Standing { ticks: 0, shares: 1 }
 
 // Both lists go oldest first, and `groups` has every group that's above one of the jobs.
 pub fn Ranking.new(groups: [Group], jobs: [Waiting], week: Week) -> Ranking {
-  var ranking = Ranking { tree: Tree(), members: [:group(0)], jobs }
+  var ranking = Ranking { tree: Tree(), members: [:group(0)], groups, jobs }
   var group_nodes = Map<Int, Int>(), own_nodes = Map<Int, Int>()
   for at, added in groups {
     node = match added.parent_id {
@@ -46,4 +46,47 @@ fn Ranking.add(edit self, parent: Int, standing: Standing, member: Member) -> In
 pub fn Ranking.queue(self) -> List<Waiting> {
   @tree.walk()
     .filter_map(node => if @members[node] is :job(at) { some(copy @jobs[at]) } else { none })
+}
+
+// The sibling that a job is beneath: a whole group, or just a group's own jobs.
+pub data Branch { job_id: Text, group: Group, is_own_jobs: Bool, standing: Standing }
+
+// `within` is the lowest group that has both jobs. The root's children are at depth 1.
+pub data Separation { within: Group, depth: Int, ahead: Branch, behind: Branch }
+
+// Finds where two jobs part. It builds the same tree as the queue does, but needs only the groups
+// above these two, since no other sibling affects their order.
+pub fn separate(groups: [Group], older: Waiting, newer: Waiting, week: Week) -> Separation {
+  jobs = [older, newer]
+  ranking = Ranking(groups, jobs, week)
+  last = ranking.members.size - 1
+  (old_side, new_side) = ranking.tree.fork(last - 1, last) else panic("no job is beneath another")
+  var ahead = ranking.branch(old_side, older), behind = ranking.branch(new_side, newer)
+  if ranking.tree.outranks(new_side, old_side) { swap(edit ahead, edit behind) }
+
+  above = ranking.groups_above(old_side)
+  Separation { within: above[0], depth: above.size, ahead, behind }
+}
+
+fn Ranking.branch(self, node: Int, job: Waiting) -> Branch {
+  match @members[node] {
+    :job(_) => @branch(@tree.parent(node), job)
+    :group(at) | :own_jobs(at) => Branch {
+      job_id: job.id,
+      group: @groups[at],
+      is_own_jobs: @members[node] is :own_jobs(_),
+      standing: @tree.standing(node),
+    }
+  }
+}
+
+// The nearest comes first.
+fn Ranking.groups_above(self, start: Int) -> List<Group> {
+  var above = List<Group>(), node = start
+  while node != root {
+    node = @tree.parent(node)
+    if @members[node] is :group(at) { above.push(@groups[at]) }
+  }
+
+  above
 }

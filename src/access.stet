@@ -83,6 +83,13 @@ pub fn groups() -> sql.Rows<Groups> { Groups.rows().read_only() }
 
 pub fn groups_to_change(_: Turn) -> sql.Writable<Groups, sql.Everyone> { Groups.rows() }
 
+pub type Versions {}
+Versions is tables.Shared { name = "group_version" }
+
+pub fn versions() -> sql.Rows<Versions> { Versions.rows().read_only() }
+
+pub fn versions_to_add(_: Turn) -> sql.Writable<Versions, sql.Everyone> { Versions.rows() }
+
 pub type Jobs {}
 
 Jobs is tables.Shared {

@@ -15,7 +15,12 @@ pub fn add_routes(edit router: http.Router<Text>) { router.query("GET /compariso
 
 data Pair is http.Query { a: JobId, b: JobId }
 
-type Reason = less_use_per_share | more_shares | older_sibling | submitted_first
+type Reason =
+  | less_use_per_share
+  | more_shares
+  | older_sibling
+  | submitted_first
+  | never_waited_together
 
 data Level { depth: Int, within_id: Int, within_name: Text }
 
@@ -31,9 +36,10 @@ data Side {
 
 data Comparison {
   explanation: Text,
-  ahead: Text,
+  ahead: Text?,
   reason: Reason,
   level: Level,
+  started_out_of_turn: Bool,
   as_of: Moment,
   a: Side,
   b: Side,
@@ -47,29 +53,43 @@ fn compare(_: SignedIn<Text>, edit tx: Tx, pair: Pair) -> Comparison {
   }
 
   (a, b) = (job.find(edit tx, pair.a), job.find(edit tx, pair.b))
-  when = timeline.now(edit tx)
-  found = separate(edit tx, a, b, when)
+  (older, newer) = if a.arrived_revision < b.arrived_revision { (a, b) } else { (b, a) }
+
+  // Standings move on, so go back to the last queue that had both jobs, if there was one.
+  now = timeline.now(edit tx)
+  parted = min(a.departure() else now, b.departure() else now)
+  waited_together = newer.arrived_revision <= parted.revision
+  when = if waited_together { parted } else { newer.arrival() }
+  found = separate(edit tx, older, newer, when)
+
+  behind = if found.behind.job_id == a.id { a } else { b }
+  started_out_of_turn =
+    waited_together and behind.started_at is not none and behind.departure() == parted
+  reason = if waited_together { reason_for(found) } else { Reason.never_waited_together }
+  var explanation = explain(found, reason)
+  if started_out_of_turn {
+    explanation += " The scheduler started job {behind.id} first anyway."
+  }
+
   Comparison {
-    explanation: explain(found),
-    ahead: found.ahead.job_id,
-    reason: reason_for(found),
+    explanation,
+    ahead: if waited_together { found.ahead.job_id } else { none },
+    reason,
     level: Level { depth: found.depth, within_id: found.within.id, within_name: found.within.name },
+    started_out_of_turn,
     as_of: when.at,
     a: side_of(a, found),
     b: side_of(b, found),
   }
 }
 
-fn separate(edit tx: Tx, a: Job, b: Job, when: Instant) -> Separation {
-  var groups = group.lineage(edit tx, a.group_id) + group.lineage(edit tx, b.group_id)
-  groups.sort_by_int(listed => listed.id)
-  groups.dedup()
+fn separate(edit tx: Tx, older: Job, newer: Job, when: Instant) -> Separation {
+  var above = group.lineage(edit tx, older.group_id) + group.lineage(edit tx, newer.group_id)
+  above.sort_by_int(listed => listed.id)
+  above.dedup()
 
-  if a.arrived_revision < b.arrived_revision {
-    ranking.separate(groups, as_waiting(a), as_waiting(b), when.week())
-  } else {
-    ranking.separate(groups, as_waiting(b), as_waiting(a), when.week())
-  }
+  groups = group.as_of(edit tx, above, when.revision)
+  ranking.separate(groups, as_waiting(older), as_waiting(newer), when.week())
 }
 
 fn as_waiting(known: Job) -> Waiting { Waiting { id: known.id, group_id: known.group_id } }
@@ -96,18 +116,20 @@ fn reason_for(found: Separation) -> Reason {
   }
 }
 
-fn explain(found: Separation) -> Text {
+fn explain(found: Separation, reason: Reason) -> Text {
   (ahead, behind) = (describe(found.ahead), describe(found.behind))
   tie = "{ahead} and {behind} had used the same for their shares"
-  cause = match reason_for(found) {
+  place = "at level {found.depth}, within {found.within.name}"
+  cause = match reason {
+    :never_waited_together =>
+      return "These jobs part {place}, but they were never in the queue together."
     :less_use_per_share => "{ahead} had used less per share than {behind}"
     :more_shares => "{tie}, and a tie goes to more shares"
     :older_sibling => "{tie}, and between equal shares a tie goes to the older"
     :submitted_first => "both are that group's own jobs, and it was submitted first"
   }
 
-  "Job {found.ahead.job_id} ranked ahead of job {found.behind.job_id} at level {found.depth}, "
-    + "within {found.within.name}: {cause}."
+  "Job {found.ahead.job_id} ranked ahead of job {found.behind.job_id} {place}: {cause}."
 }
 
 fn describe(branch: Branch) -> Text {

@@ -43,3 +43,49 @@ test "it names the level at which two jobs part, and what decided there" {
     expect ask("a", "a").status() == 400 and ask("a", "unknown").status() == 404
   })
 }
+
+test "it explains a start by the queue at the time, whatever has changed since" {
+  with_server(() => {
+    (science, arts) = (add_group(cluster, "Science"), add_group(cluster, "Arts"))
+    submit("s", science)
+    submit("a", arts)
+    finish("1", science, 100)
+    explained = ask("s", "a").text_at("explanation")
+
+    // A scheduler needn't report the start. A job's own minutes still don't count against it.
+    if each(true, false) { _ = admin().post("/jobs/a/start", "") }
+    finish("a", arts, 9000)
+    _ = admin().patch("/groups/{science}", `{"shares":50}`)
+    scene.restart_after(scene.one_week)
+    _ = admin().post("/jobs/s/start", "")
+    finish("s", science, 1)
+
+    expect verdict("s", "a") == "a less_use_per_share 1 Cluster"
+    expect ask("s", "a").text_at("explanation") == explained
+    expect ask("s", "a").json_at("started_out_of_turn") == "false"
+  })
+}
+
+test "it says when the scheduler didn't follow the queue" {
+  with_server(() => {
+    for id in ["first", "backfilled", "canceled"] { submit(id, cluster) }
+    _ = admin().post("/jobs/backfilled/start", "")
+    _ = admin().post("/jobs/canceled/cancel", "")
+    expect verdict("first", "backfilled") == "first submitted_first 1 Cluster"
+    expect ask("first", "backfilled").json_at("started_out_of_turn") == "true"
+    expect ask("first", "backfilled").contains("The scheduler started job backfilled first anyway.")
+    expect ask("first", "canceled").json_at("started_out_of_turn") == "false"
+  })
+}
+
+test "neither of two jobs is ahead if they never waited together" {
+  with_server(() => {
+    submit("early", add_group(cluster, "Science"))
+    _ = admin().post("/jobs/early/start", "")
+    arts = add_group(cluster, "Arts")
+    submit("late", arts)
+    finish("unqueued", arts, 5)
+    expect verdict("early", "late") == "null never_waited_together 1 Cluster"
+    expect verdict("unqueued", "late") == "null never_waited_together 2 Arts"
+  })
+}

@@ -81,5 +81,15 @@ pub Migrations is db.Schema {
           add constraint minutes_once_finished check ((minutes is not null) = (state = 'finished'))
         """,
     ),
+    db.step(
+      "create_group_version",
+      """
+        create table group_version (
+          like share_group,
+          replaced_revision bigint not null,
+          primary key (id, replaced_revision));
+        alter table group_version drop creator_id
+        """,
+    ),
   ]
 }

@@ -4,6 +4,7 @@ import sql { Row }
 import server/db { Tx }
 import ./access
 import ./standing { Shares, Standing }
+import ./timeline { Turn }
 import ./usage { Charge, Minutes, Ticks, Usage, Week }
 
 pub type Name = Text where 1 <= it.char_count() <= 100 and not it.is_blank()
@@ -99,6 +100,28 @@ pub fn lineage(edit tx: Tx, id: Int) -> List<Group> {
     """)
   if found.is_empty() { fail missing() }
   found
+}
+
+// A group as it was until a turn changed it.
+data Version is Row { was: Group, replaced_revision: Int }
+
+// Every change to a group goes through here, so that an earlier queue can still be explained.
+pub fn save(edit tx: Tx, turn: Turn, was: Group, changed: Group) {
+  tx.insert(access.versions_to_add(turn), Version { was, replaced_revision: turn.revision })
+  tx.save(access.groups_to_change(turn), was, changed)
+}
+
+// Returns the groups as that revision left them.
+pub fn as_of(edit tx: Tx, groups: [Group], revision: Int) -> List<Group> {
+  ids = groups.map(current => current.id)
+  replaced = tx.all<Group>("""
+    select was.* from unnest({ids}::bigint[]) as wanted (id), lateral (
+      select group_version.* from {access.versions()}
+      where group_version.id = wanted.id and group_version.replaced_revision > {revision}
+      order by group_version.replaced_revision limit 1) as was
+    """)
+  by_id = Map.of(replaced, was => (was.id, copy was))
+  groups.map(current => copy (by_id.get(current.id) else current))
 }
 
 pub fn find(edit tx: Tx, id: Int) -> Group {

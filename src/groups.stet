@@ -120,7 +120,7 @@ fn change_group(caller: SignedIn<Text>, edit tx: Tx, id: Int, patch: http.Patch<
   if namesake is not none { fail name_taken() }
 
   changed = Group { ..current, name, head_id, shares, own_shares }
-  tx.save(access.groups_to_change(turn), current, changed)
+  if changed != current { group.save(edit tx, turn, current, changed) }
 }
 
 fn name_taken() -> error.Error {

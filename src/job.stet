@@ -5,7 +5,7 @@ import sql { Row }
 import server/db { Tx }
 import server/row_ids
 import ./access
-import ./timeline { Turn }
+import ./timeline { Instant, Turn }
 import ./usage { Minutes }
 
 // The scheduler's own id. It has to go in a path as it is, so it can't be "." or "..".
@@ -64,6 +64,13 @@ pub fn Job.finished(self, minutes: Minutes, finished_at: Moment, turn: Turn) -> 
 fn Job.moved_to(self, state: State, turn: Turn) -> Job {
   if @state != :waiting { return Job { ..self, state } }
   Job { ..self, state, left_revision: turn.revision, left_at: turn.at }
+}
+
+// These two are just before the job's own turn, which may have charged its minutes.
+pub fn Job.arrival(self) -> Instant { Instant { revision: @arrived_revision - 1, at: @arrived_at } }
+
+pub fn Job.departure(self) -> Instant? {
+  Instant { revision: (try @left_revision) - 1, at: try @left_at }
 }
 
 fn not_waiting() -> error.Error {

@@ -99,5 +99,5 @@ fn charge_lineage(edit tx: Tx, turn: Turn, group_id: Int, charge: Charge) {
     fail error.conflict("The cluster's total would be too large.", code: "too_many_minutes")
   }
 
-  for at, was in lineage { tx.save(access.groups_to_change(turn), was, charged[at]) }
+  for at, was in lineage { group.save(edit tx, turn, was, charged[at]) }
 }

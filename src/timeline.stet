@@ -7,6 +7,7 @@ import ./usage { Week }
 
 // A point in the service's history. Each turn has the next revision, and time never goes back.
 pub data Instant is Row { revision: Int, at: Moment }
+pub Instant is Ordered
 
 pub fn Instant.week(self) -> Week { usage.week_of(@at) }
 

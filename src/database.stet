@@ -1,5 +1,6 @@
 // The tables, and the rules that Postgres keeps for them.
 import server/db
+import server/db_rules
 import server/idempotency_sql
 
 pub type Migrations {}
@@ -91,5 +92,47 @@ pub Migrations is db.Schema {
         alter table group_version drop creator_id
         """,
     ),
+
+    // Together these rules keep a group's minutes equal to those of the finished jobs beneath it.
+    // They compare each turn's changes, since summing a group's jobs would slow down year by year.
+    db.step(
+      "add_charged_revision",
+      """
+        alter table job
+          add charged_revision bigint check ((charged_revision is null) = (minutes is null));
+        create unique index charged_job on job (charged_revision) where charged_revision is not null
+        """,
+    ),
+    db_rules.always(
+      "group_adds_up",
+      "share_group",
+      """
+        minutes = own_minutes + (
+          select coalesce(sum(child.minutes), 0) from share_group child
+          where child.parent_id = share_group.id)
+        """,
+    ),
+    db_rules.on_insert("group_starts_unused", "share_group", "new.own_minutes = 0"),
+    db_rules.on_update(
+      "own_minutes_follow_jobs",
+      "share_group",
+      """
+        new.own_minutes = old.own_minutes + (
+          select coalesce(sum(job.minutes), 0) from job
+          where job.group_id = new.id and job.charged_revision = (select revision from timeline))
+        """,
+    ),
+    db_rules.on_insert("job_starts_uncharged", "job", "new.minutes is null"),
+    db_rules.on_update(
+      "job_is_charged_once",
+      "job",
+      """
+        old.minutes is null and (new.minutes is null or exists (
+          select 1 from share_group join group_version was on was.id = share_group.id
+          where share_group.id = new.group_id and was.replaced_revision = new.charged_revision
+            and share_group.own_minutes = was.own_minutes + new.minutes))
+        """,
+    ),
+    db_rules.on_delete("charged_job_is_kept", "job", "old.minutes is null"),
   ]
 }

@@ -36,6 +36,7 @@ pub data Job is Row {
   started_at: Moment? = none,
   finished_at: Moment? = none,
   minutes: Minutes? = none,
+  charged_revision: Int? = none,
 }
 
 pub fn Job.new(id: JobId, group_id: Int, turn: Turn) -> Job {
@@ -58,7 +59,7 @@ pub fn Job.canceled(self, turn: Turn) -> Job {
 pub fn Job.finished(self, minutes: Minutes, finished_at: Moment, turn: Turn) -> Job {
   require @state != :finished
 
-  Job { ..@moved_to(:finished, turn), minutes, finished_at }
+  Job { ..@moved_to(:finished, turn), minutes, finished_at, charged_revision: turn.revision }
 }
 
 fn Job.moved_to(self, state: State, turn: Turn) -> Job {

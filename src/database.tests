@@ -1,0 +1,36 @@
+import keys
+import sql
+import server/scenarios
+import server/test_db
+import ./scene { add_group, cluster, finish, submit, with_server }
+
+with scenarios
+with Keys, keys.KeyChecks = scene.secrets()
+
+// Sends a write that no route would, and returns why the database refused it.
+fn refusal(statement: Sql) -> Text {
+  with db.Pool = db.new_pool(), db.Db = test_db.of_scene() {
+    _ = db.execute(db.unchecked(statement)) catch e { return e.operator_message() }
+  }
+
+  "it was saved"
+}
+
+test "the database refuses a write that would put a total wrong" {
+  with_server(() => {
+    lab = add_group(cluster, "Lab")
+    finish("done", lab, 100)
+    submit("next", lab)
+
+    expect refusal("update share_group set minutes = 99 where id = 1").contains("group_adds_up")
+    expect refusal("update share_group set minutes = 101, own_minutes = 1 where id = 1")
+      .contains("own_minutes_follow_jobs")
+    expect refusal("update job set minutes = 1 where id = 'done'").contains("job_is_charged_once")
+    expect refusal("""
+      update job set state = 'finished', minutes = 1, charged_revision = 3, left_revision = 3, left_at = now()
+      where id = 'next'
+      """)
+      .contains("job_is_charged_once")
+    expect refusal("delete from job where id = 'done'").contains("charged_job_is_kept")
+  })
+}

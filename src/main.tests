@@ -1,0 +1,111 @@
+// Tests of the whole service.
+import json
+import random
+import server/access_test { Customer }
+import server/scenarios
+import server/test_db
+import ./model { Model, Verdict }
+import ./scene { add_group, add_person, admin, cluster, one_week, submit, with_server }
+
+with scenarios
+with Keys, keys.KeyChecks = scene.secrets()
+
+// Makes one change to both the service and the model. Small figures make ties likely.
+fn take_step(edit plain: Model, edit rng: random.Rng, id: Text, week: Int) {
+  group = rng.below(plain.groups.size)
+  (group_id, shares) = (cluster + group, 1 + rng.below(3))
+  match rng.below(10) {
+    0..=1 => {
+      _ = add_group(group_id, id, shares)
+      plain.groups.push(model.Group { parent: group, shares })
+    }
+    2 => {
+      own_shares = 1 + rng.below(3)
+      body = json.object().put("shares", shares).put("own_shares", own_shares).finish()
+      expect admin().patch("/groups/{group_id}", body).status() == 204
+      plain.groups[group] = model.Group { ..plain.groups[group], shares, own_shares }
+    }
+    3..=5 => {
+      (minutes, weeks_late) = (rng.below(5), rng.below(3))
+      reply = scene.post_finish(id, group_id, minutes, Clock.now() - one_week * weeks_late)
+      expect reply.status() == 200
+      plain.finished.push(model.Finished { group, minutes, week: week - weeks_late })
+    }
+    6 if not plain.waiting.is_empty() => {
+      job = plain.waiting.remove(rng.below(plain.waiting.size))
+      action = ["start", "cancel", "finish"][rng.below(3)]
+      if action != "finish" {
+        expect admin().post("/jobs/{job.id}/{action}", "").status() == 200
+      }
+
+      if action != "cancel" {
+        scene.finish(job.id, cluster + job.group, 6)
+        plain.finished.push(model.Finished { group: job.group, minutes: 6, week })
+      }
+    }
+    else => {
+      submit(id, group_id)
+      plain.waiting.push(model.Job { id, group })
+    }
+  }
+}
+
+test "queues, totals and explanations agree with a plain model over several weeks" {
+  set_time_limit(5m)
+  seed = each(0..8)
+  with_server(() => {
+    var plain = Model {}, rng = random.new(u64(seed)), week = 2
+    var last_verdicts = Map<(Text, Text), Verdict>()
+    for step in 1..=70 {
+      if step % 20 == 0 {
+        scene.restart_after(one_week)
+        week += 1
+      }
+
+      take_step(edit plain, edit rng, "n{step}", week)
+      expect scene.queue_order() == plain.queue_order()
+      for at, newer in plain.waiting {
+        for older in plain.waiting[..at] {
+          last_verdicts[(older.id, newer.id)] = plain.verdict(older, newer)
+        }
+      }
+    }
+
+    for group in 0..plain.groups.size {
+      recorded = admin().get("/groups/{cluster + group}").int_at("processor_minutes")
+      expect recorded == plain.minutes_beneath(group)
+    }
+
+    for (older, newer), verdict in last_verdicts {
+      reply = admin().get("/comparison?a={newer}&b={older}")
+      expect Verdict { ahead: reply.text_at("ahead"), depth: reply.int_at("level.depth") }
+        == verdict
+    }
+  })
+}
+
+fn set_up_head(name: Str) -> Customer {
+  head = add_person(name)
+  faculty = add_group(cluster, name, 5, head_id: head.id)
+  _ = scene.post_group(head.client, faculty, "{name}'s lab", 1)
+  _ = head.client.patch("/groups/{faculty}", `{"own_shares":2}`)
+  for job in ["a", "b"] { submit("{name}-{job}", faculty) }
+  _ = head.client.get("/jobs/{name}-a")
+  _ = head.client.get("/comparison?a={name}-a&b={name}-b")
+  Customer {
+    people: [head.client],
+    never_changes: [
+      ([head.client], "select id, shares, head_id from share_group where parent_id = 1"),
+      ([head.client], "select * from job"),
+      ([head.client], "select id, role, token_hash::text from account"),
+    ],
+    staff: [admin()],
+    staff_only: ["POST /accounts/*", "POST /jobs/*"],
+  }
+}
+
+// This finds each route by itself, including any that are added later.
+test "no route lets a head change their faculty's shares, a job or an account" {
+  set_time_limit(5m)
+  access_test.run(with_server, set_up_head, [:shared("/*")], read_rows: test_db.rows)
+}

@@ -134,7 +134,8 @@ fn check_head(edit tx: Tx, head_id: Int?) {
   }
 }
 
-// Everyone's queue is slowed by each group, so one head can't add them without end.
+// Other writes wait while a job is charged, for about half a millisecond at each level. So one head
+// can't add groups without end.
 pub data Quota { groups_per_head: Int }
 
 fn check_quota(edit tx: Tx, caller: SignedIn<Text>) {

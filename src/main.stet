@@ -35,7 +35,7 @@ pub fn main() {
     fail config.invalid("ADMIN_TOKEN", "it's under 16 bytes, so it could be guessed")
   }
 
-  quota = groups.Quota { groups_per_head: settings.int("GROUPS_PER_HEAD", min: 0) else 10_000 }
+  quota = groups.Quota { groups_per_head: settings.int("GROUPS_PER_HEAD", min: 0) else 1000 }
   http_config = http.Config { max_body: 65_536, staff_role: Int(Role.administrator) }
 
   // Check the settings first, since a migration can't be undone.

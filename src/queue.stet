@@ -8,7 +8,11 @@ import ./group { Group }
 import ./ranking { Ranking, Waiting }
 import ./timeline
 
-pub fn add_routes(edit router: http.Router<Text>) { router.read("GET /queue", show_queue) }
+pub fn add_routes(edit router: http.Router<Text>) {
+  // The scheduler can't do without its queue, so a long one is finished even on a busy server.
+  roomy = http.Options { cpu: 1s, memory: 1 << 30, slow: :finish }
+  router.with(roomy, routes => routes.read("GET /queue", show_queue))
+}
 
 type Limit = Int where it >= 1
 data Wanted is http.Query { limit: Limit? = none }

@@ -1,0 +1,45 @@
+#!/bin/sh
+set -e
+# Runs the built program on a large cluster: 10,000 groups side by side, 10,000 more in a chain, and
+# 200,000 waiting jobs, or as many as JOBS says.
+
+waiting=${JOBS:-200000}
+export ADMIN_TOKEN=the-token-for-this-script
+"$PROGRAM" 2> server.log &
+server=$!
+trap 'kill $server; tail -5 server.log' EXIT
+
+call() {
+  path=$1
+  shift
+  curl -sS --fail-with-body -w "%{stderr}%{time_total}s $path\n" \
+    -H "Authorization: Bearer $ADMIN_TOKEN" "$URL$path" "$@"
+}
+
+expect() { jq -en "input | $1" > /dev/null || { echo "expected $1" >&2; return 1; }; }
+
+curl -fs --retry 60 --retry-delay 1 --retry-all-errors "$URL/healthz" > /dev/null
+
+# Groups 2 to 10001 are the root's children, and the chain hangs from the last of them.
+psql -q -v ON_ERROR_STOP=1 "$DATABASE_URL" <<SQL
+insert into share_group (parent_id, name, creator_id, shares, own_shares)
+  select case when n <= 10001 then 1 else n - 1 end, 'g' || n, 1, n, 1
+  from generate_series(2, 20001) n;
+insert into job (id, group_id, state, arrived_revision, arrived_at)
+  select 'j' || n, 2 + (n + 19998) % 20000, 'waiting', n, now() from generate_series(1, $waiting) n;
+update timeline set revision = $waiting;
+SQL
+
+# Nobody has used anything, so the most shares win at each level, all the way down the chain.
+call /queue | expect "(.jobs | length) == $waiting and .jobs[0].id == \"j1\" and .jobs[-1].group_id == 2"
+
+now=$(date -u +%Y-%m-%dT%H:%M:%SZ)
+call /jobs/j1/finish --json "{\"group_id\":20001,\"processor_minutes\":10000000000,\"finished_at\":\"$now\"}" |
+  expect '.state == "finished"'
+call /groups/1 | expect '.processor_minutes == 10000000000'
+call '/queue?limit=1' | expect '.jobs == [{id: "j10000", group_id: 10000}]'
+call '/comparison?a=j1&b=j20000' | expect '.ahead == "j1" and .level.depth == 10001'
+call '/comparison?a=j2&b=j20000' | expect '.ahead == "j2" and .level.depth == 1'
+call /groups --json '{"parent_id":20001,"name":"deeper","shares":1}' | expect '.id == 20002'
+call /groups/20002 -X PATCH --json '{"shares":2}'
+call '/groups?parent_id=1' | expect '(.items | length) == 1000'

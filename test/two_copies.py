@@ -1,0 +1,74 @@
+#!/usr/bin/env python3
+"""Two copies of the built program share a database, and each is told of every finished job."""
+import json
+import os
+import subprocess
+import time
+import urllib.request
+from concurrent.futures import ThreadPoolExecutor
+from datetime import datetime, timezone
+
+TOKEN = "the-token-for-this-script"
+PORTS = [int(os.environ["PORT"]) + offset for offset in (0, 1)]
+JOBS = 500
+
+
+def call(port, path, body=None):
+    request = urllib.request.Request(
+        f"http://127.0.0.1:{port}{path}",
+        data=None if body is None else json.dumps(body).encode(),
+        headers={"Authorization": f"Bearer {TOKEN}", "Content-Type": "application/json"},
+    )
+    with urllib.request.urlopen(request, timeout=60) as reply:
+        return json.load(reply)
+
+
+def wait_until_up(port):
+    for _ in range(600):
+        try:
+            return call(port, "/groups/1")
+        except OSError:
+            time.sleep(0.1)
+    raise SystemExit("the server didn't start")
+
+
+def add_group(parent_id, name):
+    return call(PORTS[0], "/groups", {"parent_id": parent_id, "name": name, "shares": 1})["id"]
+
+
+def race():
+    science = add_group(1, "Science")
+    physics = add_group(science, "Physics")
+    owners = [science, physics, add_group(1, "Arts")]
+    now = datetime.now(timezone.utc).isoformat()
+
+    def finish(port, job):
+        body = {"group_id": owners[job % 3], "processor_minutes": job, "finished_at": now}
+        call(port, f"/jobs/{job}/finish", body)
+
+    with ThreadPoolExecutor(16) as pool:
+        for sent in [pool.submit(finish, port, job) for job in range(JOBS) for port in PORTS]:
+            sent.result()
+
+    own = [sum(range(first, JOBS, 3)) for first in range(3)]
+    recorded = [group["processor_minutes"] for group in call(PORTS[1], "/groups")["items"]]
+    assert recorded == [sum(own), own[0] + own[1], own[1], own[2]], recorded
+
+
+with open("servers.log", "w") as log:
+    servers = [
+        subprocess.Popen(
+            [os.environ["PROGRAM"]],
+            env={**os.environ, "PORT": str(port), "ADMIN_TOKEN": TOKEN},
+            stderr=log,
+        )
+        for port in PORTS
+    ]
+try:
+    for port in PORTS:
+        wait_until_up(port)
+    race()
+finally:
+    for server in servers:
+        server.terminate()
+        server.wait()

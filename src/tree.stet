@@ -22,7 +22,8 @@ pub fn Tree.has(self, node: Int) -> Bool { 0 <= node < @nodes.size }
 // Returns the new node. Add siblings oldest first, since that's what breaks a tie.
 pub fn Tree.add(edit self, parent: Int, standing: Standing) -> Int {
   require @has(parent)
-  claim @has(result) and not (old self).has(result) and @parent(result) == parent
+  claim @has(result) and not (old self).has(result)
+  claim @parent(result) == parent and @standing(result) == standing
 
   // A new subgroup changes no comparison between the groups that were there.
   claim every a in 0..result {

@@ -56,6 +56,11 @@ pub fn Usage.plus(self, charge: Charge) -> Usage {
   claim fails == (@minutes + charge.minutes > max_minutes)
   claim if succeeds { result.minutes == @minutes + charge.minutes }
 
+  // A job counts in full in its own week.
+  claim if succeeds and charge.week >= @week {
+    result.ticks_in(charge.week) == @ticks_in(charge.week) + charge.minutes * ticks_per_minute
+  }
+
   // Finishing a job never makes a group look less busy.
   claim if succeeds {
     result.week >= @week and result.ticks >= @ticks_in(result.week)

@@ -83,14 +83,12 @@ pub fn Tree.fork(self, a: Int, b: Int) -> (Int, Int)? {
     invariant @is_within(a, a_side) and @is_within(b, b_side)
     invariant a_side == a or a_side > @parent(b_side)
     invariant b_side == b or b_side > @parent(a_side)
-    invariant a_side != b_side or a_side == a or b_side == b
     decreases a_side + b_side
 
     if @parent(a_side) > @parent(b_side) {
       proof within_parent(self, a, a_side)
       a_side = @parent(a_side)
     } else {
-      proof within_parent(self, b, b_side)
       b_side = @parent(b_side)
     }
   }
@@ -170,6 +168,8 @@ pub fn Tree.walk(self) -> List<Int> {
   prove every node in 0..@nodes.size { @is_within(node, root) } by { within_root(self, node) }
   while not pending.is_empty() {
     invariant is_in_order(self, visited, pending)
+
+    // Each node has been visited, or is within one that's pending.
     invariant misses_nothing(self, visited, pending)
 
     spec (seen, left) = (visited, pending)

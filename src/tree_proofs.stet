@@ -28,11 +28,6 @@ proof fn outranks_is_an_order(tree: Tree, a: Int, b: Int, c: Int) {
   require tree.has(a), tree.has(b), tree.has(c)
   claim not (tree.outranks(a, b) and tree.outranks(b, a))
   claim if tree.outranks(a, c) { tree.outranks(a, b) or tree.outranks(b, c) }
-
-  (x, y, z) = (tree.standing(a), tree.standing(b), tree.standing(c))
-  standing.beats_is_an_order(x, y, z)
-  standing.beats_is_an_order(y, z, x)
-  standing.beats_is_an_order(z, x, y)
 }
 
 spec fn has_no_repeats(nodes: [Int]) -> Bool {
@@ -158,13 +153,7 @@ proof fn visit_keeps_order(tree: Tree, visited: [Int], pending: [Int], children:
   prove every child in children {
     every other in visited { precedes(tree, other, child) }
   } by {
-    prove precedes(tree, other, top)
     child_keeps_place(tree, child, other)
-  }
-
-  prove every child in children { precedes(tree, top, child) }
-  prove every j, child in children {
-    every i in 0..j { is_ahead(tree, child, children[i]) }
   }
 }
 
@@ -184,7 +173,6 @@ proof fn visit_misses_nothing(tree: Tree, visited: [Int], pending: [Int], childr
   prove every node in 0..tree.nodes.size {
     is_reached(tree, node, visited + [top], rest + children)
   } by {
-    prove is_reached(tree, node, visited, pending)
     if node != top and tree.is_within(node, top) {
       prove (rest + children).has(branch_toward(tree, node, top))
     }
@@ -196,10 +184,10 @@ proof fn winner_precedes(tree: Tree, a: Int, winner: Int, b: Int, loser: Int) {
   require tree.is_within(a, winner), tree.is_within(b, loser)
   claim a != b and not precedes(tree, b, a)
 
-  descendant_keeps_place(tree, a, winner, loser)
-  descendant_keeps_place(tree, b, loser, a)
-  ahead_is_one_way(tree, a, b)
-  if tree.is_within(a, b) { descendant_keeps_place(tree, a, b, a) }
+  descendant_keeps_place(tree, a, winner, loser)  // `a` is ahead of the loser,
+  descendant_keeps_place(tree, b, loser, a)  // and so of `b`.
+  ahead_is_one_way(tree, a, b)  // Then `b` is neither ahead of `a`,
+  if tree.is_within(a, b) { descendant_keeps_place(tree, a, b, a) }  // nor above it.
 }
 
 proof fn winners_come_first(tree: Tree, order: [Int], winner: Int, loser: Int) {

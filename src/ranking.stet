@@ -68,16 +68,16 @@ pub fn separate(groups: [Group], older: Waiting, newer: Waiting, week: Week) -> 
   Separation { within: above[0], depth: above.size, ahead, behind }
 }
 
-fn Ranking.branch(self, node: Int, job: Waiting) -> Branch {
-  match @members[node] {
-    :job(_) => @branch(@tree.parent(node), job)
-    :group(at) | :own_jobs(at) => Branch {
-      job_id: job.id,
-      group: @groups[at],
-      is_own_jobs: @members[node] is :own_jobs(_),
-      standing: @tree.standing(node),
-    }
+fn Ranking.branch(self, side: Int, job: Waiting) -> Branch {
+  // Two jobs of one group are both shown as its own jobs.
+  node = if @members[side] is :job(_) { @tree.parent(side) } else { side }
+  (at, is_own_jobs) = match @members[node] {
+    :group(position) => (position, false)
+    :own_jobs(position) => (position, true)
+    :job(_) => panic("no job is beneath another")
   }
+
+  Branch { job_id: job.id, group: @groups[at], is_own_jobs, standing: @tree.standing(node) }
 }
 
 // The nearest comes first.

@@ -18,3 +18,16 @@ SPEC.md leaves these open. Each has the answer that the service gives today.
 5. Every waiting job is in the queue, once.
 6. The explanation that I'm given for two jobs agrees with the queue that they were in.
 7. Nobody changes a group's shares but an administrator or the head of a group above it.
+
+## Other rules
+- A group can't be moved or deleted, and a finished job can't be changed. An idle group costs its siblings nothing.
+- Names have 1 to 100 characters. Accounts have different names, and so do siblings.
+- In a tie between equal shares, a group's own jobs count as older than its subgroups.
+- A job's id is 1 to 100 letters, digits or `_-.:`, and doesn't begin with a dot. It's never reused, so a job that goes back in the queue needs a new one.
+- Only a waiting job can be started or canceled. Any job can be finished, even one that was canceled or never queued.
+- A job has 0 to 10^10 processor minutes, and the whole cluster's total stops at 10^14.
+- `finished_at` may be up to five minutes ahead of the database's clock, and then counts in the present week. One that's later, or before 1970, is refused.
+- Faded use is rounded down to 1/65,536 of a minute. Recorded minutes are never rounded.
+- If the database's clock is set back, the service's time stands still at that of its last write until the clock catches up.
+- A start is explained by the standings when it was reported, so the scheduler should report it promptly.
+- A new token ends an account's last one, which is also how to shut someone out. Account 1 has only `ADMIN_TOKEN`.

@@ -44,6 +44,59 @@ test "it names the level at which two jobs part, and what decided there" {
   })
 }
 
+test "each reason has its own words, and the figures of the two siblings" {
+  with_server(() => {
+    lab = add_group(cluster, "Lab", 7)
+    _ = admin().patch("/groups/{lab}", `{"own_shares":2}`)
+    (small, equal) = (add_group(lab, "Small", 1), add_group(lab, "Equal", 2))
+    for (id, owner, minutes) in [("e", equal, 20), ("s", small, 10), ("own", lab, 20)] {
+      finish("{id}-done", owner, minutes)
+      submit(id, owner)
+    }
+
+    submit("later", lab)
+    expect ask("s", "own").text_at("explanation")
+      == "Job own ranked ahead of job s at level 2, within Lab: Lab's own jobs (20.00 faded "
+        + "minutes on 2 shares) and Small (10.00 faded minutes on 1 share) had used the same for "
+        + "their shares, and a tie goes to more shares."
+    expect ask("e", "own").text_at("explanation")
+      == "Job own ranked ahead of job e at level 2, within Lab: Lab's own jobs (20.00 faded "
+        + "minutes on 2 shares) and Equal (20.00 faded minutes on 2 shares) had used the same for "
+        + "their shares, and between equal shares a tie goes to the older."
+    expect ask("later", "own").text_at("explanation")
+      == "Job own ranked ahead of job later at level 2, within Lab: both are that group's own "
+        + "jobs, and it was submitted first."
+    expect ask("s-done", "e").text_at("explanation")
+      == "These jobs part at level 2, within Lab, but they were never in the queue together."
+
+    // The whole lab has 7 shares and 50 minutes, but only its own jobs stand at this level.
+    fields = ["group_name", "own_jobs_only", "shares", "faded_minutes"]
+    for other in ["s", "later"] {
+      reply = ask("own", other)
+      expect fields.map(field => reply.json_at("a.{field}")).join(" ") == `"Lab" true 2 20`
+    }
+  })
+}
+
+test "its figures are as of when the first job left the queue, or now if both are waiting" {
+  with_server(() => {
+    for id in ["a", "b"] { submit(id, cluster) }
+    scene.restart_after(1h)
+    expect ask("a", "b").is_time_near("as_of", 0s)
+
+    (first, second) = each(("a", "b"), ("b", "a"))
+    match each("start", "cancel", "finish") {
+      "finish" => finish(first, cluster, 1)
+      action => expect admin().post("/jobs/{first}/{action}", "").status() == 200
+    }
+
+    scene.restart_after(2h)
+    expect ask("a", "b").is_time_near("as_of", -2h)
+    finish(second, cluster, 1)
+    expect ask("a", "b").is_time_near("as_of", -2h)
+  })
+}
+
 test "it explains a start by the queue at the time, whatever has changed since" {
   with_server(() => {
     (science, arts) = (add_group(cluster, "Science"), add_group(cluster, "Arts"))
@@ -82,10 +135,27 @@ test "neither of two jobs is ahead if they never waited together" {
   with_server(() => {
     submit("early", add_group(cluster, "Science"))
     _ = admin().post("/jobs/early/start", "")
-    arts = add_group(cluster, "Arts")
+    arts = add_group(cluster, "Arts", each(1, 2))  // With 2 shares, it would have been ahead.
     submit("late", arts)
     finish("unqueued", arts, 5)
     expect verdict("early", "late") == "null never_waited_together 1 Cluster"
+    expect ask("early", "late").json_at("started_out_of_turn") == "false"
     expect verdict("unqueued", "late") == "null never_waited_together 2 Arts"
+  })
+}
+
+test "jobs that never waited together have the figures from when the later one arrived" {
+  with_server(() => {
+    (science, arts) = (add_group(cluster, "Science", 3), add_group(cluster, "Arts"))
+    finish("early", science, 100)
+    scene.restart_after(scene.one_week)
+    finish("late", arts, 7)
+    _ = admin().patch("/groups/{science}", `{"name":"Renamed","shares":9}`)
+    scene.restart_after(scene.one_week)
+
+    reply = ask("early", "late")
+    expect reply.text_at("as_of") == reply.text_at("b.job.arrived_at")
+    expect reply.text_at("a.group_name") == "Science" and reply.int_at("a.shares") == 3
+    expect reply.json_at("a.faded_minutes") == "50" and reply.json_at("b.faded_minutes") == "0"
   })
 }

@@ -11,8 +11,8 @@ with scenarios
 with Keys, keys.KeyChecks = scene.secrets()
 
 // Makes one change to both the service and the model. Small figures make ties likely.
-fn take_step(edit plain: Model, edit rng: random.Rng, id: Text, week: Int) {
-  group = rng.below(plain.groups.size)
+fn take_step(edit plain: Model, edit rng: random.Rng, id: Text) {
+  (group, week) = (rng.below(plain.groups.size), plain.week)
   (group_id, shares) = (cluster + group, 1 + rng.below(3))
   match rng.below(10) {
     0..=1 => {
@@ -50,25 +50,31 @@ fn take_step(edit plain: Model, edit rng: random.Rng, id: Text, week: Int) {
   }
 }
 
+// Each pair keeps its verdict from the last queue that had both jobs.
+fn note_verdicts(edit verdicts: Map<(Text, Text), Verdict>, plain: Model) {
+  for at, newer in plain.waiting {
+    for older in plain.waiting[..at] {
+      verdicts[(older.id, newer.id)] = plain.verdict(older, newer)
+    }
+  }
+}
+
 test "queues, totals and explanations agree with a plain model over several weeks" {
   set_time_limit(5m)
   seed = each(0..8)
   with_server(() => {
-    var plain = Model {}, rng = random.new(u64(seed)), week = 2
+    var plain = Model {}, rng = random.new(u64(seed))
     var last_verdicts = Map<(Text, Text), Verdict>()
     for step in 1..=70 {
       if step % 20 == 0 {
         scene.restart_after(one_week)
-        week += 1
+        plain.week += 1
+        note_verdicts(edit last_verdicts, plain)
       }
 
-      take_step(edit plain, edit rng, "n{step}", week)
+      take_step(edit plain, edit rng, "n{step}")
       expect scene.queue_order() == plain.queue_order()
-      for at, newer in plain.waiting {
-        for older in plain.waiting[..at] {
-          last_verdicts[(older.id, newer.id)] = plain.verdict(older, newer)
-        }
-      }
+      note_verdicts(edit last_verdicts, plain)
     }
 
     for group in 0..plain.groups.size {
@@ -78,8 +84,7 @@ test "queues, totals and explanations agree with a plain model over several week
 
     for (older, newer), verdict in last_verdicts {
       reply = admin().get("/comparison?a={newer}&b={older}")
-      expect Verdict { ahead: reply.text_at("ahead"), depth: reply.int_at("level.depth") }
-        == verdict
+      expect json.decode<Verdict>(reply.body) == verdict
     }
   })
 }

@@ -1,5 +1,6 @@
 // A slow, plain version of the service, which shares no code with it. It keeps no totals, and works
 // everything out from the list of finished jobs, with no rounding.
+import json { Json }
 
 // Groups are known by their positions, and the root is 0.
 pub data Group { parent: Int?, shares: Int, own_shares: Int = 1 }
@@ -10,6 +11,7 @@ pub data Model {
   groups: List<Group> = [Group { parent: none, shares: 1 }],
   waiting: List<Job> = [],
   finished: List<Finished> = [],
+  week: Int = 2,  // A job may be posted two weeks late.
 }
 
 fn Model.path(self, group: Int) -> List<Int> {
@@ -21,7 +23,8 @@ pub fn Model.minutes_beneath(self, group: Int) -> Int {
   @finished.filter(job => @path(job.group).has(group)).sum(job => job.minutes)
 }
 
-data Sibling { used: Int, shares: Int, group: Int }
+// `used` doubles with each later week, which comes to the same as halving the earlier ones.
+data Sibling { used: Int, shares: Int, group: Int, is_own: Bool }
 
 // Past the end of a path, the sibling is its last group's own jobs.
 fn Model.sibling(self, path: [Int], depth: Int) -> Sibling {
@@ -33,17 +36,43 @@ fn Model.sibling(self, path: [Int], depth: Int) -> Sibling {
     used: jobs.sum(job => job.minutes * 2.pow(job.week)),
     shares: if is_own { @groups[group].own_shares } else { @groups[group].shares },
     group,
+    is_own,
   }
 }
 
-pub data Verdict { ahead: Text, depth: Int }
+// These have the fields of a comparison's reply, in which the root's id is 1.
+pub data Verdict is Json { ahead: Text, reason: Text, level: Level, a: Side, b: Side }
+pub data Level { depth: Int, within_id: Int }
+pub data Side { group_id: Int, own_jobs_only: Bool, shares: Int, faded_minutes: F64 }
 
+fn Model.side(self, sibling: Sibling) -> Side {
+  Side {
+    group_id: sibling.group + 1,
+    own_jobs_only: sibling.is_own,
+    shares: sibling.shares,
+    faded_minutes: F64(sibling.used) / F64(2.pow(@week)),
+  }
+}
+
+fn reason(x: Sibling, y: Sibling) -> Text {
+  if x == y { return "submitted_first" }
+  if x.used * y.shares != y.used * x.shares { return "less_use_per_share" }
+  if x.shares != y.shares { "more_shares" } else { "older_sibling" }
+}
+
+// The newer job is `a`.
 pub fn Model.verdict(self, older: Job, newer: Job) -> Verdict {
   (old_path, new_path) = (@path(older.group), @path(newer.group))
   depth = old_path.count(group => new_path.has(group))
   (x, y) = (@sibling(old_path, depth), @sibling(new_path, depth))
   older_wins = (x.used * y.shares, -x.shares, x.group) <= (y.used * x.shares, -y.shares, y.group)
-  Verdict { ahead: if older_wins { older.id } else { newer.id }, depth }
+  Verdict {
+    ahead: if older_wins { older.id } else { newer.id },
+    reason: reason(x, y),
+    level: Level { depth, within_id: old_path[depth - 1] + 1 },
+    a: @side(y),
+    b: @side(x),
+  }
 }
 
 pub fn Model.queue_order(self) -> Text {

@@ -14,6 +14,12 @@ pub type Ground = less_use_per_share | more_shares | older
 fn Standing.weighed_against(self, other: Standing) -> i128 { i128(@ticks) * other.shares }
 
 pub fn ground(a: Standing, b: Standing) -> Ground {
+  claim match result {
+    :less_use_per_share => a.ticks * b.shares != b.ticks * a.shares
+    :more_shares => a.ticks * b.shares == b.ticks * a.shares and a.shares != b.shares
+    :older => a == b
+  }
+
   if a.weighed_against(b) != b.weighed_against(a) { return :less_use_per_share }
   if a.shares != b.shares { :more_shares } else { :older }
 }
@@ -22,6 +28,9 @@ pub fn ground(a: Standing, b: Standing) -> Ground {
 pub fn Standing.beats(self, other: Standing) -> Bool {
   claim if @ticks * other.shares < other.ticks * @shares { result }
   claim if @ticks * other.shares > other.ticks * @shares { not result }
+
+  // A tie goes to more shares.
+  claim if @ticks * other.shares == other.ticks * @shares { result == (@shares > other.shares) }
 
   // Nobody loses to a sibling that has used more with no more shares.
   claim if @ticks > other.ticks and @shares <= other.shares { not result }

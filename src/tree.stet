@@ -51,6 +51,9 @@ pub fn Tree.outranks(self, node: Int, sibling: Int) -> Bool {
   claim if @standing(node).beats(@standing(sibling)) { result }
   claim if @standing(sibling).beats(@standing(node)) { not result }
 
+  // Between equal standings, the older wins.
+  claim if @standing(node) == @standing(sibling) { result == (node < sibling) }
+
   (ours, theirs) = (@standing(node), @standing(sibling))
   ours.beats(theirs) or (not theirs.beats(ours) and node < sibling)
 }

@@ -25,6 +25,8 @@ pub data Group is Row {
 } where own_ticks <= own_minutes * usage.ticks_per_minute
 
 pub fn Group.own(self) -> Usage {
+  claim (result.minutes, result.ticks, result.week) == (@own_minutes, @own_ticks, @own_week)
+
   Usage { minutes: @own_minutes, ticks: @own_ticks, week: @own_week }
 }
 
@@ -34,6 +36,11 @@ pub fn Group.standing(self, week: Week) -> Standing {
 
 pub fn Group.own_standing(self, week: Week) -> Standing {
   Standing { ticks: @own().ticks_in(week), shares: @own_shares }
+}
+
+// Every field but those of its use, including any that's added later.
+spec fn Group.without_use(self) -> Group {
+  Group { ..self, total: usage.unused, own_minutes: 0, own_ticks: 0, own_week: 0 }
 }
 
 spec fn has_room(line: [Group], charge: Charge) -> Bool {
@@ -47,10 +54,11 @@ pub fn charged(line: [Group], charge: Charge) -> List<Group> {
   claim if has_room(line, charge) { succeeds }
   claim if succeeds {
     result.size == line.size and every at, was in line {
-      result[at].id == was.id
-        and result[at].shares == was.shares
+      result[at].without_use() == was.without_use()
         and result[at].total == was.total.plus(charge)
         and result[at].total.minutes == was.total.minutes + charge.minutes
+        and result[at].own()
+          == (if at == line.size - 1 { was.own().plus(charge) } else { was.own() })
         and result[at].own_minutes
           == was.own_minutes + if at == line.size - 1 { charge.minutes } else { 0 }
     }

@@ -17,11 +17,27 @@ pub type Week = Int where -1_000_000 <= it <= 1_000_000
 const seconds_per_day = 86_400
 
 pub fn week_of(moment: Moment) -> Week {
+  // The epoch was a Thursday, so week 0 began 96 hours after it.
+  claim 96 + 168 * result <= moment.seconds().floor_div(3600) < 96 + 168 * (result + 1)
+
   (moment.seconds() - 4 * seconds_per_day).floor_div(7 * seconds_per_day)
+}
+
+// What's left of some ticks after so many Mondays.
+pub spec fn faded(ticks: Int, weeks: Int) -> Int {
+  if weeks <= 0 { ticks } else { faded(ticks, weeks - 1) / 2 }
+}
+
+proof fn fading_is_a_shift(ticks: Ticks, weeks: Int) {
+  require weeks >= 0
+  claim faded(ticks, weeks) == if weeks < 63 { ticks >> weeks } else { 0 }
+
+  if weeks > 0 { fading_is_a_shift(ticks, weeks - 1) }
 }
 
 fn halved(ticks: Ticks, times: Int) -> Ticks {
   require times >= 0
+  claim result == faded(ticks, times) by { fading_is_a_shift(ticks, times) }
   claim result <= ticks
   claim if times == 0 { result == ticks }
 
@@ -37,6 +53,7 @@ pub const unused = Usage { minutes: 0, ticks: 0, week: 0 }
 
 pub fn Usage.ticks_in(self, week: Week) -> Ticks {
   require week >= @week
+  claim result == faded(@ticks, week - @week)
 
   halved(@ticks, week - @week)
 }
@@ -60,6 +77,14 @@ pub fn Usage.plus(self, charge: Charge) -> Usage {
   claim if succeeds and charge.week >= @week {
     result.ticks_in(charge.week) == @ticks_in(charge.week) + charge.minutes * ticks_per_minute
   }
+
+  // One that's posted late adds what it would have faded to, had it been posted at once.
+  claim if succeeds and charge.week < @week {
+    result.ticks == @ticks + faded(charge.minutes * ticks_per_minute, @week - charge.week)
+  }
+
+  // Use is never dated after its latest job, or it couldn't be read in the present week.
+  claim if succeeds { result.week == max(@week, charge.week) }
 
   // Finishing a job never makes a group look less busy.
   claim if succeeds {

@@ -92,7 +92,9 @@ fn separate(edit tx: Tx, older: Job, newer: Job, when: Instant) -> Separation {
   ranking.separate(groups, as_waiting(older), as_waiting(newer), when.week())
 }
 
-fn as_waiting(known: Job) -> Waiting { Waiting { id: known.id, group_id: known.group_id } }
+fn as_waiting(known: Job) -> Waiting {
+  Waiting { id: known.id, group_id: known.group_id, arrived_revision: known.arrived_revision }
+}
 
 fn side_of(shown: Job, found: Separation) -> Side {
   branch = if shown.id == found.ahead.job_id { found.ahead } else { found.behind }

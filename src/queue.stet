@@ -24,9 +24,10 @@ fn show_queue(_: SignedIn<Text>, request: http.Request, wanted: Wanted) -> Queue
     tx => (
       timeline.now(edit tx),
       tx.all<Group>("select * from {access.groups()} order by id"),
-      tx.all<Waiting>(
-        "select id, group_id from {access.jobs()} where state = 'waiting' order by arrived_revision"
-      ),
+      tx.all<Waiting>("""
+        select id, group_id, arrived_revision from {access.jobs()}
+        where state = 'waiting' order by arrived_revision
+        """),
     )
   )
 

@@ -2,45 +2,82 @@
 // for its own jobs, which competes with them. The jobs themselves are beneath that node.
 import json { Json }
 import sql { Row }
+import ./fair_order { Sibling, are_siblings, goes_before }
 import ./group { Group }
 import ./standing { Standing }
 import ./tree { Tree, root }
 import ./usage { Week }
 
-pub data Waiting is Json, Row { id: Text, group_id: Int }
+part ranking_proofs
+
+pub data Waiting is Row { id: Text, group_id: Int, arrived_revision: Int = 0 }
+pub Waiting is Json { skip arrived_revision }
 
 // What a node stands for, with its position in the list of groups or of jobs.
 type Member = group(Size) | own_jobs(Size) | job(Size)
 
-pub type Ranking { tree: Tree, members: List<Member>, groups: [Group], jobs: [Waiting] }
+pub type Ranking { tree: Tree, members: List<Member>, groups: [Group], jobs: [Waiting], week: Week }
+  claim is_listing(@groups, @jobs) and @members.size == 2 * @groups.size + @jobs.size
+  claim mirrors(@tree, @members, @groups, @jobs, @week)
 
 // A group's own jobs all have the same standing, so the oldest goes first.
 const job_standing = Standing { ticks: 0, shares: 1 }
 
 // Both lists go oldest first, and `groups` has every group that's above one of the jobs.
 pub fn Ranking.new(groups: [Group], jobs: [Waiting], week: Week) -> Ranking {
-  var ranking = Ranking { tree: Tree(), members: [:group(0)], groups, jobs }
+  require groups.size > 0, groups[0].id > 0
+  require every at in 1..groups.size {
+    groups[at - 1].id < groups[at].id and groups[at].parent_id is not none
+  }
+
+  require every at in 1..jobs.size { jobs[at - 1].arrived_revision < jobs[at].arrived_revision }
+  claim result.groups == groups and result.jobs == jobs and result.week == week
+
+  var tree = Tree(), members: List<Member> = [:group(0)]
   var group_nodes = Map<Int, Int>(), own_nodes = Map<Int, Int>()
   for at, added in groups {
+    invariant members.size == max(2 * at, 1) and mirrors(tree, members, groups, jobs, week)
+    invariant at == 0 or groups[0].parent_id is none
+    invariant every id, node in group_nodes {
+      0 <= node < 2 * at and members[node] is :group(listed) and groups[listed].id == id
+    }
+
+    invariant every id, node in own_nodes {
+      0 <= node < 2 * at and members[node] is :own_jobs(listed) and groups[listed].id == id
+    }
+
     node = match added.parent_id {
-      some(parent_id) => ranking.add(group_nodes[parent_id], added.standing(week), :group(at))
+      some(parent_id) =>
+        add(edit tree, edit members, group_nodes[parent_id], added.standing(week), :group(at))
       none => root
     }
 
     group_nodes[added.id] = node
-    own_nodes[added.id] = ranking.add(node, added.own_standing(week), :own_jobs(at))
+    own_nodes[added.id] =
+      add(edit tree, edit members, node, added.own_standing(week), :own_jobs(at))
   }
 
   for at, job in jobs {
-    _ = ranking.add(own_nodes[job.group_id], job_standing, :job(at))
+    invariant members.size == 2 * groups.size + at and mirrors(tree, members, groups, jobs, week)
+    invariant every id, node in own_nodes {
+      0 <= node < members.size and members[node] is :own_jobs(listed) and groups[listed].id == id
+    }
+
+    _ = add(edit tree, edit members, own_nodes[job.group_id], job_standing, :job(at))
   }
 
-  ranking
+  Ranking { tree, members, groups, jobs, week }
 }
 
-fn Ranking.add(edit self, parent: Int, standing: Standing, member: Member) -> Int {
-  @members.push(member)
-  @tree.add(parent, standing)
+fn add(
+  edit tree: Tree,
+  edit members: List<Member>,
+  parent: Int,
+  standing: Standing,
+  member: Member,
+) -> Int {
+  members.push(member)
+  tree.add(parent, standing)
 }
 
 pub fn Ranking.queue(self) -> List<Waiting> {

@@ -17,6 +17,8 @@ pub fn Tree.new() -> Tree {
   Tree { nodes: [Node { parent: -1, standing: Standing { ticks: 0, shares: 1 } }] }
 }
 
+pub spec fn Tree.size(self) -> Int { @nodes.size }
+
 pub fn Tree.has(self, node: Int) -> Bool { 0 <= node < @nodes.size }
 
 // Returns the new node. Add siblings oldest first, since that's what breaks a tie.

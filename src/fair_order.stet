@@ -1,0 +1,67 @@
+// The order that the queue has to have, in terms of the stored groups and jobs. Only claims use
+// this, and it calls none of the code that they judge.
+import ./group { Group }
+import ./ranking { Waiting }
+import ./usage { Week }
+
+pub spec fn parent_of(groups: [Group], id: Int) -> Int? {
+  (try groups.first_where(listed => listed.id == id)).parent_id
+}
+
+// True if the group `id` is `top`, or is anywhere beneath it.
+pub spec fn is_within(groups: [Group], id: Int, top: Int) -> Bool {
+  decreases id
+
+  id == top
+    or (parent_of(groups, id) is some(parent)
+      and 0 < parent < id
+      and is_within(groups, parent, top))
+}
+
+// What competes at a level: a whole group, or just a group's own jobs.
+pub spec data Sibling { group: Group, is_own_jobs: Bool }
+
+pub spec fn Sibling.parent_id(self) -> Int? {
+  if @is_own_jobs { @group.id } else { @group.parent_id }
+}
+
+pub spec fn Sibling.shares(self) -> Int {
+  if @is_own_jobs { @group.own_shares } else { @group.shares }
+}
+
+pub spec fn Sibling.ticks(self, week: Week) -> Int {
+  if @is_own_jobs { return usage.faded(@group.own_ticks, week - @group.own_week) }
+  usage.faded(@group.total.ticks, week - @group.total.week)
+}
+
+pub spec fn Sibling.has_job(self, groups: [Group], job: Waiting) -> Bool {
+  if @is_own_jobs { job.group_id == @group.id } else { is_within(groups, job.group_id, @group.id) }
+}
+
+// Less use per share wins, then more shares, and then the older. A group's own jobs are as old as
+// the group.
+pub spec fn Sibling.outranks(self, other: Sibling, week: Week) -> Bool {
+  (ours, theirs) = (@ticks(week) * other.shares(), other.ticks(week) * @shares())
+  if ours != theirs { return ours < theirs }
+  if @shares() != other.shares() { return @shares() > other.shares() }
+  @group.id < other.group.id
+}
+
+pub spec fn are_siblings(groups: [Group], a: Sibling, b: Sibling) -> Bool {
+  groups.has(a.group) and groups.has(b.group) and a != b and a.parent_id() == b.parent_id()
+}
+
+pub spec fn goes_before(groups: [Group], week: Week, a: Waiting, b: Waiting) -> Bool {
+  // One group's jobs go oldest first.
+  if a.group_id == b.group_id and a.arrived_revision < b.arrived_revision { return true }
+
+  // All of a sibling's jobs go before all of those of a sibling that it outranks.
+  any winner: Sibling {
+    any loser: Sibling {
+      are_siblings(groups, winner, loser)
+        and winner.outranks(loser, week)
+        and winner.has_job(groups, a)
+        and loser.has_job(groups, b)
+    }
+  }
+}

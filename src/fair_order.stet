@@ -51,17 +51,27 @@ pub spec fn are_siblings(groups: [Group], a: Sibling, b: Sibling) -> Bool {
   groups.has(a.group) and groups.has(b.group) and a != b and a.parent_id() == b.parent_id()
 }
 
-pub spec fn goes_before(groups: [Group], week: Week, a: Waiting, b: Waiting) -> Bool {
-  // One group's jobs go oldest first.
-  if a.group_id == b.group_id and a.arrived_revision < b.arrived_revision { return true }
+// True if job `a` is beneath `winner`, which outranks the sibling that job `b` is beneath.
+pub spec fn decides(
+  groups: [Group],
+  week: Week,
+  a: Waiting,
+  winner: Sibling,
+  b: Waiting,
+  loser: Sibling,
+) -> Bool {
+  are_siblings(groups, winner, loser)
+    and winner.outranks(loser, week)
+    and winner.has_job(groups, a)
+    and loser.has_job(groups, b)
+}
 
-  // All of a sibling's jobs go before all of those of a sibling that it outranks.
-  any winner: Sibling {
-    any loser: Sibling {
-      are_siblings(groups, winner, loser)
-        and winner.outranks(loser, week)
-        and winner.has_job(groups, a)
-        and loser.has_job(groups, b)
-    }
+// One group's jobs go oldest first. All of a sibling's jobs go before all of those of a sibling
+// that it outranks.
+pub spec fn goes_before(groups: [Group], week: Week, a: Waiting, b: Waiting) -> Bool {
+  opaque
+
+  (a.group_id == b.group_id and a.arrived_revision < b.arrived_revision) or any winner: Sibling {
+    any loser: Sibling { decides(groups, week, a, winner, b, loser) }
   }
 }

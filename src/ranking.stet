@@ -81,8 +81,31 @@ fn add(
 }
 
 pub fn Ranking.queue(self) -> List<Waiting> {
-  @tree.walk()
-    .filter_map(node => if @members[node] is :job(at) { some(copy @jobs[at]) } else { none })
+  // It has every waiting job, once, and nothing else.
+  claim every job in @jobs { result.has(job) }
+  claim every j, job in result {
+    @jobs.has(job) and every i in 0..j { result[i] != job }
+  }
+
+  // One job is ahead of another exactly when the fair order says so.
+  claim every i, a in result {
+    every j, b in result { (i < j) == goes_before(@groups, @week, a, b) }
+  }
+
+  order = @tree.walk()
+  var queue = List<Waiting>()
+  spec var places = List<Int>()
+  for place, node in order {
+    invariant lists_jobs(self, queue, places, order, place)
+
+    if @members[node] is :job(at) {
+      queue.push(@jobs[at])
+      spec places = places + [place]
+    }
+  }
+
+  proof queue_is_fair(self, queue, places, order)
+  queue
 }
 
 // The sibling that a job is beneath: a whole group, or just a group's own jobs.

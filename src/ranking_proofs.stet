@@ -53,3 +53,265 @@ spec fn mirrors(
       }
     }
 }
+
+spec fn Ranking.is_sibling(self, node: Int) -> Bool { 0 <= node < 2 * @groups.size }
+
+spec fn Ranking.sibling(self, node: Int) -> Sibling {
+  require @is_sibling(node)
+
+  Sibling { group: @groups[node / 2], is_own_jobs: node % 2 == 1 }
+}
+
+spec fn Ranking.node_of(self, sibling: Sibling) -> Int {
+  require @groups.has(sibling.group)
+  claim @is_sibling(result) and @sibling(result) == sibling
+
+  2 * (@groups.find(sibling.group) else 0) + if sibling.is_own_jobs { 1 } else { 0 }
+}
+
+spec fn Ranking.is_job(self, node: Int) -> Bool { 2 * @groups.size <= node < @members.size }
+
+spec fn Ranking.job(self, node: Int) -> Waiting {
+  require @is_job(node)
+
+  @jobs[node - 2 * @groups.size]
+}
+
+proof fn parent_is_found(ranking: Ranking, listed: Group) {
+  require ranking.groups.has(listed)
+  claim fair_order.parent_of(ranking.groups, listed.id) == listed.parent_id
+}
+
+proof fn sibling_is_mirrored(ranking: Ranking, node: Int) {
+  require ranking.is_sibling(node), node != root
+
+  spec (sibling, parent) = (ranking.sibling(node), ranking.tree.parent(node))
+  claim is_standing_of(ranking.tree.standing(node), sibling, ranking.week)
+  claim 0 <= parent < node and parent % 2 == 0
+  claim sibling.parent_id() == ranking.sibling(parent).group.id
+}
+
+proof fn job_is_mirrored(ranking: Ranking, node: Int) {
+  require ranking.is_job(node)
+
+  spec parent = ranking.tree.parent(node)
+  claim ranking.tree.standing(node) == job_standing
+  claim ranking.is_sibling(parent) and parent % 2 == 1
+  claim ranking.job(node).group_id == ranking.sibling(parent).group.id
+}
+
+// ## The tree's terms mean the same as the fair order's
+
+proof fn same_ancestors(ranking: Ranking, node: Int, top: Int) {
+  require ranking.is_sibling(node), ranking.is_sibling(top), node % 2 == 0
+  decreases node
+
+  spec (id, top_id) = (ranking.sibling(node).group.id, ranking.sibling(top).group.id)
+  claim ranking.tree.is_within(node, top)
+    == (top % 2 == 0 and fair_order.is_within(ranking.groups, id, top_id))
+
+  parent_is_found(ranking, ranking.sibling(node).group)
+  if node != root {
+    sibling_is_mirrored(ranking, node)
+    same_ancestors(ranking, ranking.tree.parent(node), top)
+  }
+}
+
+proof fn same_jobs(ranking: Ranking, node: Int, top: Int) {
+  require ranking.is_job(node), ranking.is_sibling(top)
+  claim ranking.tree.is_within(node, top)
+    == ranking.sibling(top).has_job(ranking.groups, ranking.job(node))
+
+  own = ranking.tree.parent(node)
+  job_is_mirrored(ranking, node)
+  sibling_is_mirrored(ranking, own)
+  same_ancestors(ranking, ranking.tree.parent(own), top)
+  prove ranking.tree.is_within(node, top) == ranking.tree.is_within(own, top)
+}
+
+proof fn same_winner(ranking: Ranking, a: Int, b: Int) {
+  require ranking.is_sibling(a), ranking.is_sibling(b)
+
+  spec (ours, theirs) = (ranking.sibling(a), ranking.sibling(b))
+  claim ranking.tree.are_siblings(a, b) == are_siblings(ranking.groups, ours, theirs)
+  claim if ranking.tree.are_siblings(a, b) {
+    ranking.tree.outranks(a, b) == ours.outranks(theirs, ranking.week)
+  }
+
+  if a != root { sibling_is_mirrored(ranking, a) }
+  if b != root { sibling_is_mirrored(ranking, b) }
+}
+
+spec fn wins_at(tree: Tree, a: Int, winner: Int, b: Int, loser: Int) -> Bool {
+  tree.are_siblings(winner, loser)
+    and tree.outranks(winner, loser)
+    and tree.is_within(a, winner)
+    and tree.is_within(b, loser)
+}
+
+spec fn wins(tree: Tree, a: Int, b: Int) -> Bool {
+  any winner in 0..tree.size() {
+    any loser in 0..tree.size() { wins_at(tree, a, winner, b, loser) }
+  }
+}
+
+proof fn job_is_a_leaf(ranking: Ranking, node: Int, top: Int) {
+  require ranking.is_job(top), ranking.tree.is_within(node, top)
+  decreases node
+  claim node == top
+
+  if node != top { job_is_mirrored(ranking, node) }
+}
+
+// Two jobs part either at themselves, if they're one group's, or at two of the fair order's
+// siblings.
+proof fn sides_are_alike(ranking: Ranking, a: Int, a_side: Int, b: Int, b_side: Int) {
+  require ranking.is_job(a), ranking.is_job(b), ranking.tree.are_siblings(a_side, b_side)
+  require ranking.tree.is_within(a, a_side), ranking.tree.is_within(b, b_side)
+  claim (a_side == a and b_side == b) or (ranking.is_sibling(a_side) and ranking.is_sibling(b_side))
+
+  if ranking.is_job(a_side) {
+    job_is_a_leaf(ranking, a, a_side)
+    job_is_mirrored(ranking, a)
+  } else {
+    sibling_is_mirrored(ranking, a_side)
+  }
+
+  if ranking.is_job(b_side) {
+    job_is_a_leaf(ranking, b, b_side)
+    job_is_mirrored(ranking, b)
+  } else {
+    sibling_is_mirrored(ranking, b_side)
+  }
+}
+
+proof fn winner_goes_before(ranking: Ranking, a: Int, winner: Int, b: Int, loser: Int) {
+  require ranking.is_job(a), ranking.is_job(b), wins_at(ranking.tree, a, winner, b, loser)
+  claim goes_before(ranking.groups, ranking.week, ranking.job(a), ranking.job(b))
+
+  sides_are_alike(ranking, a, winner, b, loser)
+  if winner == a {
+    job_is_mirrored(ranking, a)
+    job_is_mirrored(ranking, b)
+  } else {
+    same_winner(ranking, winner, loser)
+    same_jobs(ranking, a, winner)
+    same_jobs(ranking, b, loser)
+  }
+}
+
+proof fn what_goes_before_wins(ranking: Ranking, a: Int, b: Int) {
+  require ranking.is_job(a), ranking.is_job(b)
+  require goes_before(ranking.groups, ranking.week, ranking.job(a), ranking.job(b))
+  claim wins(ranking.tree, a, b)
+
+  (first, second) = (ranking.job(a), ranking.job(b))
+  if first.group_id == second.group_id and first.arrived_revision < second.arrived_revision {
+    job_is_mirrored(ranking, a)
+    job_is_mirrored(ranking, b)
+    prove wins_at(ranking.tree, a, a, b, b)
+    return
+  }
+
+  prove every winner: Sibling {
+    every loser: Sibling {
+      if fair_order.decides(ranking.groups, ranking.week, first, winner, second, loser) {
+        wins(ranking.tree, a, b)
+      }
+    }
+  } by {
+    (ours, theirs) = (ranking.node_of(winner), ranking.node_of(loser))
+    same_winner(ranking, ours, theirs)
+    same_jobs(ranking, a, ours)
+    same_jobs(ranking, b, theirs)
+    prove wins_at(ranking.tree, a, ours, b, theirs)
+  }
+}
+
+// ## The queue
+
+proof fn one_goes_before(ranking: Ranking, a: Int, b: Int) {
+  require ranking.is_job(a), ranking.is_job(b), a != b
+
+  spec (first, second) = (ranking.job(a), ranking.job(b))
+  claim goes_before(ranking.groups, ranking.week, first, second)
+    or goes_before(ranking.groups, ranking.week, second, first)
+
+  if ranking.tree.fork(a, b) is some((a_side, b_side)) {
+    if ranking.tree.outranks(a_side, b_side) {
+      winner_goes_before(ranking, a, a_side, b, b_side)
+    } else {
+      winner_goes_before(ranking, b, b_side, a, a_side)
+    }
+  } else {
+    job_is_a_leaf(ranking, max(a, b), min(a, b))
+  }
+}
+
+// What `Tree.walk` claims of its result.
+spec fn is_walk(tree: Tree, order: [Int]) -> Bool {
+  (every i, node in order {
+    tree.has(node) and every j in 0..i { order[j] != node }
+  })
+    and every i, a in order {
+      every j, b in order {
+        if wins(tree, a, b) { i < j }
+      }
+    }
+}
+
+proof fn walk_is_fair(ranking: Ranking, order: [Int], i: Int, j: Int) {
+  require is_walk(ranking.tree, order), 0 <= i < order.size, 0 <= j < order.size
+
+  spec (a, b) = (order[i], order[j])
+
+  require ranking.is_job(a), ranking.is_job(b)
+
+  claim (i < j) == goes_before(ranking.groups, ranking.week, ranking.job(a), ranking.job(b))
+
+  if goes_before(ranking.groups, ranking.week, ranking.job(a), ranking.job(b)) {
+    what_goes_before_wins(ranking, a, b)
+  } else if i < j {
+    one_goes_before(ranking, a, b)
+    what_goes_before_wins(ranking, b, a)
+  }
+}
+
+// True if `queue` has the jobs of `order[..end]`, and `places` says where in it each one is.
+spec fn lists_jobs(
+  ranking: Ranking,
+  queue: [Waiting],
+  places: [Int],
+  order: [Int],
+  end: Int,
+) -> Bool {
+  queue.size == places.size
+    and end <= order.size
+    and (every j, place in places {
+      0 <= place < end
+        and ranking.is_job(order[place])
+        and queue[j] == ranking.job(order[place])
+        and every i in 0..j { places[i] < place }
+    })
+    and every place in 0..end {
+      if ranking.is_job(order[place]) { queue.has(ranking.job(order[place])) }
+    }
+}
+
+proof fn queue_is_fair(ranking: Ranking, queue: [Waiting], places: [Int], order: [Int]) {
+  require is_walk(ranking.tree, order), lists_jobs(ranking, queue, places, order, order.size)
+  require every node in 0..ranking.tree.size() { order.has(node) }
+  claim every at, job in ranking.jobs { queue.has(job) } by {
+    prove order.has(2 * ranking.groups.size + at)
+  }
+
+  claim every j, job in queue {
+    ranking.jobs.has(job) and every i in 0..j { queue[i] != job }
+  }
+
+  claim every i, a in queue {
+    every j, b in queue { (i < j) == goes_before(ranking.groups, ranking.week, a, b) }
+  } by {
+    walk_is_fair(ranking, order, places[i], places[j])
+  }
+}

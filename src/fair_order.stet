@@ -18,6 +18,17 @@ pub spec fn is_within(groups: [Group], id: Int, top: Int) -> Bool {
       and is_within(groups, parent, top))
 }
 
+// The whole cluster is at depth 0.
+pub spec fn depth_of(groups: [Group], id: Int) -> Int {
+  decreases id
+
+  if parent_of(groups, id) is some(parent) and 0 < parent < id {
+    depth_of(groups, parent) + 1
+  } else {
+    0
+  }
+}
+
 // What competes at a level: a whole group, or just a group's own jobs.
 pub spec data Sibling { group: Group, is_own_jobs: Bool }
 

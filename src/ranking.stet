@@ -114,9 +114,44 @@ pub data Branch { job_id: Text, group: Group, is_own_jobs: Bool, standing: Stand
 // `within` is the lowest group that has both jobs. The root's children are at depth 1.
 pub data Separation { within: Group, depth: Int, ahead: Branch, behind: Branch }
 
+pub spec fn Branch.sibling(self) -> Sibling { Sibling { group: @group, is_own_jobs: @is_own_jobs } }
+
+// True if this is a stored group that has the job, and these are its figures.
+pub spec fn Branch.stands_for(self, job: Waiting, groups: [Group], week: Week) -> Bool {
+  @job_id == job.id
+    and groups.has(@group)
+    and @sibling().has_job(groups, job)
+    and @standing.ticks == @sibling().ticks(week)
+    and @standing.shares == @sibling().shares()
+}
+
+// True if this is where the two jobs part, and `first` wins there.
+pub spec fn Separation.explains(
+  self,
+  groups: [Group],
+  week: Week,
+  first: Waiting,
+  second: Waiting,
+) -> Bool {
+  (winner, loser) = (@ahead.sibling(), @behind.sibling())
+  @ahead.stands_for(first, groups, week)
+    and @behind.stands_for(second, groups, week)
+    and groups.has(@within)
+    and winner.parent_id() == @within.id
+    and loser.parent_id() == @within.id
+    and @depth == fair_order.depth_of(groups, @within.id) + 1
+    and if winner == loser {
+      winner.is_own_jobs and first.arrived_revision < second.arrived_revision
+    } else {
+      winner.outranks(loser, week)
+    }
+}
+
 // Finds where two jobs part. It builds the same tree as the queue does, but needs only the groups
 // above these two, since no other sibling affects their order.
 pub fn separate(groups: [Group], older: Waiting, newer: Waiting, week: Week) -> Separation {
+  claim result.explains(groups, week, older, newer) or result.explains(groups, week, newer, older)
+
   jobs = [older, newer]
   ranking = Ranking(groups, jobs, week)
   last = ranking.members.size - 1
@@ -125,10 +160,16 @@ pub fn separate(groups: [Group], older: Waiting, newer: Waiting, week: Week) -> 
   if ranking.tree.outranks(new_side, old_side) { swap(edit ahead, edit behind) }
 
   above = ranking.groups_above(old_side)
+  proof fork_is_explained(ranking, last - 1, old_side, last, new_side)
+  proof fork_is_explained(ranking, last, new_side, last - 1, old_side)
   Separation { within: above[0], depth: above.size, ahead, behind }
 }
 
 fn Ranking.branch(self, side: Int, job: Waiting) -> Branch {
+  proved require 0 < side < @members.size
+  claim result.job_id == job.id and result.sibling() == @sibling(@shown(side))
+  claim result.standing == @tree.standing(@shown(side))
+
   // Two jobs of one group are both shown as its own jobs.
   node = if @members[side] is :job(_) { @tree.parent(side) } else { side }
   (at, is_own_jobs) = match @members[node] {
@@ -142,8 +183,22 @@ fn Ranking.branch(self, side: Int, job: Waiting) -> Branch {
 
 // The nearest comes first.
 fn Ranking.groups_above(self, start: Int) -> List<Group> {
+  proved require 0 < start < @members.size
+  spec nearest = @group_above(start)
+  claim result.size == fair_order.depth_of(@groups, nearest.id) + 1
+  claim result.size > 0 and result[0] == nearest
+
+  proof step_up(self, start)
   var above = List<Group>(), node = start
   while node != root {
+    invariant 0 <= node <= start and above.size + @count_above(node) == @count_above(start)
+    invariant if above.is_empty() {
+      node != root and @group_above(node) == nearest
+    } else {
+      above[0] == nearest
+    }
+
+    proof step_up(self, node)
     node = @tree.parent(node)
     if @members[node] is :group(at) { above.push(@groups[at]) }
   }

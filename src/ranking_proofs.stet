@@ -315,3 +315,66 @@ proof fn queue_is_fair(ranking: Ranking, queue: [Waiting], places: [Int], order:
     walk_is_fair(ranking, order, places[i], places[j])
   }
 }
+
+// ## Where two jobs part
+
+// The node whose figures are shown for a side.
+spec fn Ranking.shown(self, side: Int) -> Int {
+  require 0 < side < @members.size
+  claim @is_sibling(result) and result != root
+
+  if @is_job(side) { @tree.parent(side) } else { side }
+}
+
+spec fn Ranking.group_above(self, node: Int) -> Group {
+  require 0 < node < @members.size
+
+  @sibling(@tree.parent(node)).group
+}
+
+spec fn Ranking.count_above(self, node: Int) -> Int {
+  require 0 <= node < @members.size
+
+  if node == root { 0 } else { fair_order.depth_of(@groups, @group_above(node).id) + 1 }
+}
+
+proof fn step_up(ranking: Ranking, node: Int) {
+  require 0 < node < ranking.members.size
+
+  spec parent = ranking.tree.parent(node)
+  claim if ranking.members[parent] is :group(at) {
+    ranking.groups[at] == ranking.group_above(node)
+      and ranking.count_above(node) == ranking.count_above(parent) + 1
+  } else {
+    parent != root and ranking.group_above(parent) == ranking.group_above(node)
+  }
+
+  parent_is_found(ranking, ranking.group_above(node))
+  if parent != root { sibling_is_mirrored(ranking, parent) }
+}
+
+proof fn fork_is_explained(ranking: Ranking, a: Int, a_side: Int, b: Int, b_side: Int) {
+  require ranking.is_job(a), ranking.is_job(b), ranking.tree.are_siblings(a_side, b_side)
+  require ranking.tree.is_within(a, a_side), ranking.tree.is_within(b, b_side)
+
+  spec (ours, theirs) =
+    (ranking.sibling(ranking.shown(a_side)), ranking.sibling(ranking.shown(b_side)))
+  claim ours.has_job(ranking.groups, ranking.job(a))
+  claim is_standing_of(ranking.tree.standing(ranking.shown(a_side)), ours, ranking.week)
+  claim ours.parent_id() == ranking.group_above(a_side).id
+  claim if ours == theirs {
+    ours.is_own_jobs and ranking.tree.outranks(a_side, b_side) == (a < b)
+  } else {
+    ranking.tree.outranks(a_side, b_side) == ours.outranks(theirs, ranking.week)
+  }
+
+  sides_are_alike(ranking, a, a_side, b, b_side)
+  sibling_is_mirrored(ranking, ranking.shown(a_side))
+  if a_side == a {
+    job_is_mirrored(ranking, a)
+    job_is_mirrored(ranking, b)
+  } else {
+    same_winner(ranking, a_side, b_side)
+    same_jobs(ranking, a, a_side)
+  }
+}

@@ -205,3 +205,53 @@ fn Ranking.groups_above(self, start: Int) -> List<Group> {
 
   above
 }
+
+// ## Two rankings of the same groups
+
+// A comparison's small tree has only some of the queue's groups, and still puts the same job ahead.
+pub proof fn comparison_agrees_with_queue(
+  whole: Ranking,
+  groups: [Group],
+  older: Size,
+  newer: Size,
+) {
+  spec queue = whole.queue()
+
+  require every listed in groups { whole.groups.has(listed) }
+  require older < queue.size, newer < queue.size
+
+  claim if separate(groups, queue[older], queue[newer], whole.week) returns found {
+    found.ahead.job_id == queue[min(older, newer)].id
+      and found.behind.job_id == queue[max(older, newer)].id
+  } by {
+    explained_job_goes_before(whole, groups, queue[older], queue[newer])
+    explained_job_goes_before(whole, groups, queue[newer], queue[older])
+  }
+}
+
+// Say that one of our jobs was behind one of a sibling's. Whatever subgroups and jobs are then
+// added, all of ours are still behind all of theirs.
+pub proof fn subgroups_never_overtake(
+  earlier: Ranking,
+  later: Ranking,
+  theirs: Sibling,
+  ours: Sibling,
+  ahead: Size,
+  behind: Size,
+) {
+  spec (was, queue) = (earlier.queue(), later.queue())
+
+  require later.week == earlier.week, every listed in earlier.groups { later.groups.has(listed) }
+  require are_siblings(earlier.groups, theirs, ours), ahead < behind < was.size
+  require theirs.has_job(earlier.groups, was[ahead]), ours.has_job(earlier.groups, was[behind])
+
+  claim every i, a in queue {
+    every j, b in queue {
+      if theirs.has_job(later.groups, a) and ours.has_job(later.groups, b) { i < j }
+    }
+  } by {
+    prove fair_order.decides(later.groups, later.week, a, theirs, b, ours)
+  }
+
+  first_job_shows_winner(earlier, was[ahead], theirs, was[behind], ours)
+}

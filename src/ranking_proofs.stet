@@ -378,3 +378,70 @@ proof fn fork_is_explained(ranking: Ranking, a: Int, a_side: Int, b: Int, b_side
     same_jobs(ranking, a, a_side)
   }
 }
+
+// ## More groups
+
+proof fn more_groups_keep_ancestors(whole: Ranking, groups: [Group], id: Int, top: Int) {
+  require every listed in groups { whole.groups.has(listed) }
+  require fair_order.is_within(groups, id, top)
+  decreases id
+  claim fair_order.is_within(whole.groups, id, top)
+
+  if id != top
+      and groups.first_where(listed => listed.id == id) is some(found)
+      and found.parent_id is some(parent) {
+    parent_is_found(whole, found)
+    more_groups_keep_ancestors(whole, groups, parent, top)
+  }
+}
+
+proof fn more_groups_keep_order(whole: Ranking, groups: [Group], a: Waiting, b: Waiting) {
+  require every listed in groups { whole.groups.has(listed) }
+  claim if goes_before(groups, whole.week, a, b) { goes_before(whole.groups, whole.week, a, b) }
+
+  prove every winner: Sibling {
+    every loser: Sibling {
+      if fair_order.decides(groups, whole.week, a, winner, b, loser) {
+        fair_order.decides(whole.groups, whole.week, a, winner, b, loser)
+      }
+    }
+  } by {
+    if not winner.is_own_jobs {
+      more_groups_keep_ancestors(whole, groups, a.group_id, winner.group.id)
+    }
+
+    if not loser.is_own_jobs {
+      more_groups_keep_ancestors(whole, groups, b.group_id, loser.group.id)
+    }
+  }
+}
+
+proof fn explained_job_goes_before(whole: Ranking, groups: [Group], a: Waiting, b: Waiting) {
+  require every listed in groups { whole.groups.has(listed) }
+  claim every found: Separation {
+    if found.explains(groups, whole.week, a, b) { goes_before(whole.groups, whole.week, a, b) }
+  } by {
+    (winner, loser) = (found.ahead.sibling(), found.behind.sibling())
+    prove winner == loser or fair_order.decides(groups, whole.week, a, winner, b, loser)
+    more_groups_keep_order(whole, groups, a, b)
+  }
+}
+
+proof fn first_job_shows_winner(
+  ranking: Ranking,
+  a: Waiting,
+  winner: Sibling,
+  b: Waiting,
+  loser: Sibling,
+) {
+  spec (groups, week) = (ranking.groups, ranking.week)
+
+  require are_siblings(groups, winner, loser), winner.has_job(groups, a), loser.has_job(groups, b)
+  require not goes_before(groups, week, b, a)
+
+  claim winner.outranks(loser, week)
+
+  prove not fair_order.decides(groups, week, b, loser, a, winner)
+  same_winner(ranking, ranking.node_of(winner), ranking.node_of(loser))
+  same_winner(ranking, ranking.node_of(loser), ranking.node_of(winner))
+}

@@ -4,7 +4,7 @@ import json { Json }
 import server/db { Tx }
 import server/http { SignedIn }
 import server/verbs { Verbs }
-import ./group
+import ./group { Group }
 import ./job { Job, JobId, JobView }
 import ./ranking { Branch, Separation, Waiting }
 import ./timeline { Instant }
@@ -53,18 +53,89 @@ fn compare(_: SignedIn<Text>, edit tx: Tx, pair: Pair) -> Comparison {
   }
 
   (a, b) = (job.find(edit tx, pair.a), job.find(edit tx, pair.b))
-  (older, newer) = if a.arrived_revision < b.arrived_revision { (a, b) } else { (b, a) }
+  occasion = Occasion(a, b, timeline.now(edit tx))
 
-  // Standings move on, so go back to the last queue that had both jobs, if there was one.
-  now = timeline.now(edit tx)
+  var above = group.lineage(edit tx, a.group_id) + group.lineage(edit tx, b.group_id)
+  above.sort_by_int(listed => listed.id)
+  above.dedup()
+  Comparison(a, b, group.as_of(edit tx, above, occasion.when.revision), occasion)
+}
+
+// The point in history that a comparison is about.
+data Occasion { when: Instant, waited_together: Bool }
+
+// Standings move on, so go back to the last queue that had both jobs, if there was one.
+fn Occasion.new(a: Job, b: Job, now: Instant) -> Occasion {
+  // No later queue had both.
+  claim every revision: Int {
+    if revision <= now.revision and a.was_waiting(revision) and b.was_waiting(revision) {
+      result.waited_together and revision <= result.when.revision
+    }
+  }
+
+  claim if result.waited_together {
+    a.was_waiting(result.when.revision)
+      and b.was_waiting(result.when.revision)
+      and (result.when == now or a.left_just_after(result.when) or b.left_just_after(result.when))
+  }
+
+  newer = if a.arrived_revision < b.arrived_revision { b } else { a }
   parted = min(a.departure() else now, b.departure() else now)
   waited_together = newer.arrived_revision <= parted.revision
-  when = if waited_together { parted } else { newer.arrival() }
-  found = separate(edit tx, older, newer, when)
+  Occasion { when: if waited_together { parted } else { newer.arrival() }, waited_together }
+}
+
+spec fn Side.shows(self, branch: Branch) -> Bool {
+  @job.id == branch.job_id
+    and (@group_id, @group_name) == (branch.group.id, branch.group.name)
+    and @own_jobs_only == branch.is_own_jobs
+    and @shares == branch.standing.shares
+    and identical(@faded_minutes, usage.in_minutes(branch.standing.ticks))
+}
+
+spec fn Reason.is_true_of(self, ahead: Branch, behind: Branch) -> Bool {
+  (ours, theirs) = (ahead.standing, behind.standing)
+  match self {
+    :less_use_per_share => ours.ticks * theirs.shares < theirs.ticks * ours.shares
+    :more_shares =>
+      ours.ticks * theirs.shares == theirs.ticks * ours.shares and ours.shares > theirs.shares
+    :older_sibling => ours == theirs and ahead.group.id < behind.group.id
+    :submitted_first => ahead.is_own_jobs and behind.is_own_jobs
+    :never_waited_together => true
+  }
+}
+
+spec fn Comparison.reports(self, found: Separation, first: Side, second: Side) -> Bool {
+  first.shows(found.ahead)
+    and second.shows(found.behind)
+    and (@level.depth, @level.within_id, @level.within_name)
+      == (found.depth, found.within.id, found.within.name)
+    and @reason.is_true_of(found.ahead, found.behind)
+    and if @reason == :never_waited_together { @ahead is none } else { @ahead == first.job.id }
+}
+
+// `groups` has those above the two jobs, as they were on that occasion.
+fn Comparison.new(a: Job, b: Job, groups: [Group], occasion: Occasion) -> Comparison {
+  require a.id != b.id
+  spec job_a = as_waiting(a)
+  spec job_b = as_waiting(b)
+  spec week = usage.week_of(occasion.when.at)
+  claim result.as_of == occasion.when.at
+  claim (result.reason != :never_waited_together) == occasion.waited_together
+
+  // Its level, sides, winner and reason are true of those groups in that week.
+  claim any found: Separation {
+    (found.explains(groups, week, job_a, job_b) and result.reports(found, result.a, result.b))
+      or (found.explains(groups, week, job_b, job_a) and result.reports(found, result.b, result.a))
+  }
+
+  Occasion { when, waited_together } = occasion
+  (older, newer) = if a.arrived_revision < b.arrived_revision { (a, b) } else { (b, a) }
+  found = ranking.separate(groups, as_waiting(older), as_waiting(newer), when.week())
 
   behind = if found.behind.job_id == a.id { a } else { b }
   started_out_of_turn =
-    waited_together and behind.started_at is not none and behind.departure() == parted
+    waited_together and behind.started_at is not none and behind.departure() == when
   reason = if waited_together { reason_for(found) } else { Reason.never_waited_together }
   var explanation = explain(found, reason)
   if started_out_of_turn {
@@ -81,15 +152,6 @@ fn compare(_: SignedIn<Text>, edit tx: Tx, pair: Pair) -> Comparison {
     a: side_of(a, found),
     b: side_of(b, found),
   }
-}
-
-fn separate(edit tx: Tx, older: Job, newer: Job, when: Instant) -> Separation {
-  var above = group.lineage(edit tx, older.group_id) + group.lineage(edit tx, newer.group_id)
-  above.sort_by_int(listed => listed.id)
-  above.dedup()
-
-  groups = group.as_of(edit tx, above, when.revision)
-  ranking.separate(groups, as_waiting(older), as_waiting(newer), when.week())
 }
 
 fn as_waiting(known: Job) -> Waiting {

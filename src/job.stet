@@ -37,6 +37,15 @@ pub data Job is Row {
   finished_at: Moment? = none,
   minutes: Minutes? = none,
   charged_revision: Int? = none,
+} where (left_revision is none) == (left_at is none)
+
+// True if it was in the queue as that revision left it.
+pub spec fn Job.was_waiting(self, revision: Int) -> Bool {
+  @arrived_revision <= revision and not (@left_revision is some(left) and left <= revision)
+}
+
+pub spec fn Job.left_just_after(self, instant: Instant) -> Bool {
+  @left_revision is some(left) and left == instant.revision + 1 and @left_at == instant.at
 }
 
 pub fn Job.new(id: JobId, group_id: Int, turn: Turn) -> Job {

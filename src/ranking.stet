@@ -140,8 +140,8 @@ pub spec fn Separation.explains(
     and winner.parent_id() == @within.id
     and loser.parent_id() == @within.id
     and @depth == fair_order.depth_of(groups, @within.id) + 1
-    and if winner == loser {
-      winner.is_own_jobs and first.arrived_revision < second.arrived_revision
+    and if winner.is_own_jobs and loser.is_own_jobs {
+      winner == loser and first.arrived_revision < second.arrived_revision
     } else {
       winner.outranks(loser, week)
     }

@@ -52,9 +52,17 @@ pub fn account_id(caller: SignedIn<Text>) -> Int {
 
 pub fn is_administrator(caller: SignedIn<Text>) -> Bool { caller.role == Int(Role.administrator) }
 
-// Fails with 403 unless the caller manages the last group of `lineage`. Its head does, and so do
-// the heads above it and the administrators.
+// True if the caller manages the last group of `lineage`. Its head does, and so do the heads above
+// it and the administrators.
+pub spec fn manages(caller: SignedIn<Text>, lineage: [Group]) -> Bool {
+  caller.role == Int(Role.administrator)
+    or any above in lineage { above.head_id is some(head) and caller.id.to_int() == head }
+}
+
+// Fails with 403 if they don't.
 pub fn check_manages(caller: SignedIn<Text>, lineage: [Group]) {
+  claim succeeds == manages(caller, lineage)
+
   if not (is_administrator(caller) or lineage.any(above => above.head_id == account_id(caller))) {
     fail error.forbidden("That's for a head higher up the tree.", code: "not_head")
   }

@@ -98,6 +98,7 @@ pub proof fn subgroups_hide_no_use(
 // Returns the groups from the root down to this one, or fails with 404.
 pub fn lineage(edit tx: Tx, id: Int) -> List<Group> {
   claim if succeeds { result.size > 0 }
+  claim if succeeds { is_lineage_of(result, id) }
 
   found = tx.all<Group>("""
     with recursive line as (
@@ -107,7 +108,16 @@ pub fn lineage(edit tx: Tx, id: Int) -> List<Group> {
     select * from line order by id
     """)
   if found.is_empty() { fail missing() }
+
+  // Rights and charges both follow these rows, and a proof can't see what a statement returns.
+  if not is_lineage_of(found, id) { panic("a lineage runs from the root down to its group") }
   found
+}
+
+fn is_lineage_of(line: [Group], id: Int) -> Bool {
+  line.last()?.id == id
+    and line[0].parent_id is none
+    and every at in 1..line.size { line[at].parent_id == line[at - 1].id }
 }
 
 // A group as it was until a turn changed it.

@@ -11,7 +11,7 @@ import server/verbs { Verbs }
 import ./access
 import ./group { Group, Name }
 import ./standing { Shares }
-import ./timeline
+import ./timeline { Turn }
 import ./usage { Week }
 
 pub fn add_routes(edit router: http.Router<Text>) {
@@ -68,7 +68,7 @@ fn show_group(_: SignedIn<Text>, edit tx: Tx, id: Int) -> GroupView {
   view(group.find(edit tx, id), timeline.now(edit tx).week())
 }
 
-data NewGroup is Json {
+pub data NewGroup is Json {
   parent_id: Int,
   name: Name,
   shares: Shares,
@@ -83,15 +83,18 @@ fn create_group(caller: SignedIn<Text>, edit tx: Tx, new: NewGroup) -> Created<A
   access.check_manages(caller, group.lineage(edit tx, new.parent_id))
   check_head(edit tx, new.head_id)
   check_quota(edit tx, caller)
+  Created(insert_group(edit tx, turn, new, access.account_id(caller)))
+}
 
+fn insert_group(edit tx: Tx, turn: Turn, new: NewGroup, creator_id: Int) -> Added {
   added = tx.execute_one<Added>("""
     insert into {access.groups_to_change(turn)}
       (parent_id, name, head_id, shares, own_shares, creator_id)
     values ({new.parent_id}, {new.name}, {new.head_id}, {new.shares}, {new.own_shares},
-      {access.account_id(caller)})
+      {creator_id})
     on conflict (parent_id, name) do nothing returning id
     """)
-  Created(added else fail name_taken())
+  added else fail name_taken()
 }
 
 data Terms is Json { name: Name, head_id: Int?, shares: Shares, own_shares: Shares }

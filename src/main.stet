@@ -12,9 +12,44 @@ import ./access { Role }
 import ./accounts
 import ./comparison
 import ./database
+import ./group { Group }
 import ./groups
 import ./jobs
 import ./queue
+import ./timeline
+
+// ## Who may change a group
+// These cover every route, including any that's added later.
+
+claim never uses access.groups_to_change except [group.save, groups.insert_group]
+
+// Only an administrator or the head of a group above it changes a group's shares or its head. Its
+// own head may also change its name and `own_shares`. Those rights are read in the write's own
+// turn, so a head who has just been replaced has none.
+claim before group.save(_, _, was, changed) inside db.change {
+  keeps_grant = changed.shares == was.shares and changed.head_id == was.head_id
+  is_only_use = keeps_grant and changed.name == was.name and changed.own_shares == was.own_shares
+  is_only_use
+    or (timeline.take_turn returned _ and after timeline.take_turn(_) returned _ {
+      any group.lineage(_, _) returned line {
+        line.last() == was
+          and caller_manages(if keeps_grant { line } else { line[..line.size - 1] })
+      }
+    })
+}
+
+// A new sibling would dilute a group's share, so it takes the same rights as changing that.
+claim before groups.insert_group(_, _, new, _) inside db.change {
+  timeline.take_turn returned _ and after timeline.take_turn(_) returned _ {
+    any group.lineage(_, id) returned line { id == new.parent_id and caller_manages(line) }
+  }
+}
+
+spec fn caller_manages(lineage: [Group]) -> Bool {
+  any access.check_manages(caller, _) returned _ { access.manages(caller, lineage) }
+}
+
+// ## The server
 
 fn add_routes(edit router: http.Router<Text>) {
   accounts.add_routes(edit router)

@@ -32,5 +32,17 @@ test "the database refuses a write that would put a total wrong" {
       """)
       .contains("job_is_charged_once")
     expect refusal("delete from job where id = 'done'").contains("charged_job_is_kept")
+    expect refusal("""
+      insert into job (id, group_id, state, arrived_revision, arrived_at, left_revision, left_at, minutes, charged_revision)
+      values ('uncharged', 1, 'finished', 9, now(), 9, now(), 1, 9)
+      """)
+      .contains("job_starts_uncharged")
+    expect refusal("""
+      with added as (
+        insert into share_group (parent_id, name, creator_id, shares, own_shares, minutes, own_minutes)
+        values (1, 'Used', 1, 1, 1, 5, 5))
+      update share_group set minutes = minutes + 5 where id = 1
+      """)
+      .contains("group_starts_unused")
   })
 }

@@ -1,5 +1,7 @@
 import keys
+import tasks
 import server/scenarios { anonymous }
+import server/test_db
 import ./scene { add_group, add_person, admin, cluster, post_group, with_server }
 
 with scenarios
@@ -91,5 +93,45 @@ test "a change can't move a group, or give it what a new one couldn't have" {
 
     expect admin().patch("/groups/99", `{"shares":2}`).status() == 404
     expect admin().patch("/groups/{cluster}", `{"name":"Borealis"}`).status() == 204
+  })
+}
+
+test "each person may make just the changes that their place in the tree allows" {
+  with_server(() => {
+    people = ["dean", "chair", "own", "below", "beside", "nobody"].map(name => add_person(name))
+    science = add_group(cluster, "Science", head_id: people[0].id)
+    physics = add_group(science, "Physics", head_id: people[1].id)
+    lasers = add_group(physics, "Lasers", head_id: people[2].id)
+    _ = add_group(lasers, "Blue", head_id: people[3].id)
+    _ = add_group(physics, "Optics", head_id: people[4].id)
+
+    path = "/groups/{lasers}"
+    for (field, allowed) in [("shares", 2), ("own_shares", 3), ("head_id", 2)] {
+      first = admin().get(path).int_at(field)
+      for at, person in people {
+        status = person.client.patch(path, json.object().put(field, first + 1).finish()).status()
+        expect (status, admin().get(path).int_at(field))
+          == if at < allowed { (204, first + 1) } else { (403, first) }
+        expect admin().patch(path, json.object().put(field, first).finish()).status() == 204
+      }
+    }
+  })
+}
+
+test "a head who is being replaced changes shares before that, or not at all" {
+  set_time_limit(5m)
+  with_server(() => {
+    dean = add_person("dean")
+    science = add_group(cluster, "Science", head_id: dean.id)
+    physics = add_group(science, "Physics")
+    statuses = simulate(only: [], () => tasks.map_index(2, caller => match caller {
+      0 => admin().patch("/groups/{science}", `{"head_id":null}`).status()
+      else => dean.client.patch("/groups/{physics}", `{"shares":9}`).status()
+    }))
+
+    changed = test_db.rows("select id from group_version order by replaced_revision")
+    expect statuses[0] == 204 and statuses[1] is 204 | 403
+    expect changed
+      == if statuses[1] == 204 { [["{physics}"], ["{science}"]] } else { [["{science}"]] }
   })
 }

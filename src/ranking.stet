@@ -10,6 +10,7 @@ import ./usage { Week }
 
 part ranking_proofs
 
+// The older of two jobs has the lower revision. Replies leave that out, so it needs a default.
 pub data Waiting is Row { id: Text, group_id: Int, arrived_revision: Int = 0 }
 pub Waiting is Json { skip arrived_revision }
 
@@ -96,6 +97,7 @@ pub fn Ranking.queue(self) -> List<Waiting> {
   var queue = List<Waiting>()
   spec var places = List<Int>()
   for place, node in order {
+    // The queue has the jobs of the walk so far, in the same order.
     invariant lists_jobs(self, queue, places, order, place)
 
     if @members[node] is :job(at) {
@@ -188,7 +190,6 @@ fn Ranking.groups_above(self, start: Int) -> List<Group> {
   claim result.size == fair_order.depth_of(@groups, nearest.id) + 1
   claim result.size > 0 and result[0] == nearest
 
-  proof step_up(self, start)
   var above = List<Group>(), node = start
   while node != root {
     invariant 0 <= node <= start and above.size + @count_above(node) == @count_above(start)
@@ -198,7 +199,6 @@ fn Ranking.groups_above(self, start: Int) -> List<Group> {
       above[0] == nearest
     }
 
-    proof step_up(self, node)
     node = @tree.parent(node)
     if @members[node] is :group(at) { above.push(@groups[at]) }
   }
@@ -209,6 +209,7 @@ fn Ranking.groups_above(self, start: Int) -> List<Group> {
 // ## Two rankings of the same groups
 
 // A comparison's small tree has only some of the queue's groups, and still puts the same job ahead.
+// `older` and `newer` are the two jobs' places in the queue.
 pub proof fn comparison_agrees_with_queue(
   whole: Ranking,
   groups: [Group],
@@ -249,8 +250,6 @@ pub proof fn subgroups_never_overtake(
     every j, b in queue {
       if theirs.has_job(later.groups, a) and ours.has_job(later.groups, b) { i < j }
     }
-  } by {
-    prove fair_order.decides(later.groups, later.week, a, theirs, b, ours)
   }
 
   first_job_shows_winner(earlier, was[ahead], theirs, was[behind], ours)

@@ -77,11 +77,6 @@ spec fn Ranking.job(self, node: Int) -> Waiting {
   @jobs[node - 2 * @groups.size]
 }
 
-proof fn parent_is_found(ranking: Ranking, listed: Group) {
-  require ranking.groups.has(listed)
-  claim fair_order.parent_of(ranking.groups, listed.id) == listed.parent_id
-}
-
 proof fn sibling_is_mirrored(ranking: Ranking, node: Int) {
   require ranking.is_sibling(node), node != root
 
@@ -110,11 +105,7 @@ proof fn same_ancestors(ranking: Ranking, node: Int, top: Int) {
   claim ranking.tree.is_within(node, top)
     == (top % 2 == 0 and fair_order.is_within(ranking.groups, id, top_id))
 
-  parent_is_found(ranking, ranking.sibling(node).group)
-  if node != root {
-    sibling_is_mirrored(ranking, node)
-    same_ancestors(ranking, ranking.tree.parent(node), top)
-  }
+  if node != root { same_ancestors(ranking, ranking.tree.parent(node), top) }
 }
 
 proof fn same_jobs(ranking: Ranking, node: Int, top: Int) {
@@ -123,10 +114,7 @@ proof fn same_jobs(ranking: Ranking, node: Int, top: Int) {
     == ranking.sibling(top).has_job(ranking.groups, ranking.job(node))
 
   own = ranking.tree.parent(node)
-  job_is_mirrored(ranking, node)
-  sibling_is_mirrored(ranking, own)
   same_ancestors(ranking, ranking.tree.parent(own), top)
-  prove ranking.tree.is_within(node, top) == ranking.tree.is_within(own, top)
 }
 
 proof fn same_winner(ranking: Ranking, a: Int, b: Int) {
@@ -137,9 +125,6 @@ proof fn same_winner(ranking: Ranking, a: Int, b: Int) {
   claim if ranking.tree.are_siblings(a, b) {
     ranking.tree.outranks(a, b) == ours.outranks(theirs, ranking.week)
   }
-
-  if a != root { sibling_is_mirrored(ranking, a) }
-  if b != root { sibling_is_mirrored(ranking, b) }
 }
 
 spec fn wins_at(tree: Tree, a: Int, winner: Int, b: Int, loser: Int) -> Bool {
@@ -155,45 +140,21 @@ spec fn wins(tree: Tree, a: Int, b: Int) -> Bool {
   }
 }
 
-proof fn job_is_a_leaf(ranking: Ranking, node: Int, top: Int) {
-  require ranking.is_job(top), ranking.tree.is_within(node, top)
-  decreases node
-  claim node == top
-
-  if node != top { job_is_mirrored(ranking, node) }
-}
-
 // Two jobs part either at themselves, if they're one group's, or at two of the fair order's
 // siblings.
 proof fn sides_are_alike(ranking: Ranking, a: Int, a_side: Int, b: Int, b_side: Int) {
   require ranking.is_job(a), ranking.is_job(b), ranking.tree.are_siblings(a_side, b_side)
   require ranking.tree.is_within(a, a_side), ranking.tree.is_within(b, b_side)
   claim (a_side == a and b_side == b) or (ranking.is_sibling(a_side) and ranking.is_sibling(b_side))
-
-  if ranking.is_job(a_side) {
-    job_is_a_leaf(ranking, a, a_side)
-    job_is_mirrored(ranking, a)
-  } else {
-    sibling_is_mirrored(ranking, a_side)
-  }
-
-  if ranking.is_job(b_side) {
-    job_is_a_leaf(ranking, b, b_side)
-    job_is_mirrored(ranking, b)
-  } else {
-    sibling_is_mirrored(ranking, b_side)
-  }
 }
 
 proof fn winner_goes_before(ranking: Ranking, a: Int, winner: Int, b: Int, loser: Int) {
   require ranking.is_job(a), ranking.is_job(b), wins_at(ranking.tree, a, winner, b, loser)
   claim goes_before(ranking.groups, ranking.week, ranking.job(a), ranking.job(b))
 
-  sides_are_alike(ranking, a, winner, b, loser)
-  if winner == a {
-    job_is_mirrored(ranking, a)
-    job_is_mirrored(ranking, b)
-  } else {
+  // Unless they're one group's jobs, the two sides are siblings in the fair order too.
+  if winner != a {
+    sides_are_alike(ranking, a, winner, b, loser)
     same_winner(ranking, winner, loser)
     same_jobs(ranking, a, winner)
     same_jobs(ranking, b, loser)
@@ -207,9 +168,6 @@ proof fn what_goes_before_wins(ranking: Ranking, a: Int, b: Int) {
 
   (first, second) = (ranking.job(a), ranking.job(b))
   if first.group_id == second.group_id and first.arrived_revision < second.arrived_revision {
-    job_is_mirrored(ranking, a)
-    job_is_mirrored(ranking, b)
-    prove wins_at(ranking.tree, a, a, b, b)
     return
   }
 
@@ -223,8 +181,7 @@ proof fn what_goes_before_wins(ranking: Ranking, a: Int, b: Int) {
     (ours, theirs) = (ranking.node_of(winner), ranking.node_of(loser))
     same_winner(ranking, ours, theirs)
     same_jobs(ranking, a, ours)
-    same_jobs(ranking, b, theirs)
-    prove wins_at(ranking.tree, a, ours, b, theirs)
+    same_jobs(ranking, b, theirs)  // So those two nodes are where `a` wins.
   }
 }
 
@@ -243,12 +200,10 @@ proof fn one_goes_before(ranking: Ranking, a: Int, b: Int) {
     } else {
       winner_goes_before(ranking, b, b_side, a, a_side)
     }
-  } else {
-    job_is_a_leaf(ranking, max(a, b), min(a, b))
   }
 }
 
-// What `Tree.walk` claims of its result.
+// What `Tree.walk` claims of the order of its result.
 spec fn is_walk(tree: Tree, order: [Int]) -> Bool {
   (every i, node in order {
     tree.has(node) and every j in 0..i { order[j] != node }
@@ -272,8 +227,8 @@ proof fn walk_is_fair(ranking: Ranking, order: [Int], i: Int, j: Int) {
   if goes_before(ranking.groups, ranking.week, ranking.job(a), ranking.job(b)) {
     what_goes_before_wins(ranking, a, b)
   } else if i < j {
-    one_goes_before(ranking, a, b)
-    what_goes_before_wins(ranking, b, a)
+    one_goes_before(ranking, a, b)        // Then `b` would go before `a`,
+    what_goes_before_wins(ranking, b, a)  // and so be earlier in the walk.
   }
 }
 
@@ -338,21 +293,6 @@ spec fn Ranking.count_above(self, node: Int) -> Int {
   if node == root { 0 } else { fair_order.depth_of(@groups, @group_above(node).id) + 1 }
 }
 
-proof fn step_up(ranking: Ranking, node: Int) {
-  require 0 < node < ranking.members.size
-
-  spec parent = ranking.tree.parent(node)
-  claim if ranking.members[parent] is :group(at) {
-    ranking.groups[at] == ranking.group_above(node)
-      and ranking.count_above(node) == ranking.count_above(parent) + 1
-  } else {
-    parent != root and ranking.group_above(parent) == ranking.group_above(node)
-  }
-
-  parent_is_found(ranking, ranking.group_above(node))
-  if parent != root { sibling_is_mirrored(ranking, parent) }
-}
-
 proof fn fork_is_explained(ranking: Ranking, a: Int, a_side: Int, b: Int, b_side: Int) {
   require ranking.is_job(a), ranking.is_job(b), ranking.tree.are_siblings(a_side, b_side)
   require ranking.tree.is_within(a, a_side), ranking.tree.is_within(b, b_side)
@@ -374,7 +314,6 @@ proof fn fork_is_explained(ranking: Ranking, a: Int, a_side: Int, b: Int, b_side
     job_is_mirrored(ranking, a)
     job_is_mirrored(ranking, b)
   } else {
-    same_winner(ranking, a_side, b_side)
     same_jobs(ranking, a, a_side)
   }
 }
@@ -390,7 +329,6 @@ proof fn more_groups_keep_ancestors(whole: Ranking, groups: [Group], id: Int, to
   if id != top
       and groups.first_where(listed => listed.id == id) is some(found)
       and found.parent_id is some(parent) {
-    parent_is_found(whole, found)
     more_groups_keep_ancestors(whole, groups, parent, top)
   }
 }
@@ -410,6 +348,7 @@ proof fn more_groups_keep_order(whole: Ranking, groups: [Group], a: Waiting, b: 
       more_groups_keep_ancestors(whole, groups, a.group_id, winner.group.id)
     }
 
+    // Likewise for the loser. Nothing else in `decides` depends on the other groups.
     if not loser.is_own_jobs {
       more_groups_keep_ancestors(whole, groups, b.group_id, loser.group.id)
     }
@@ -421,8 +360,6 @@ proof fn explained_job_goes_before(whole: Ranking, groups: [Group], a: Waiting, 
   claim every found: Separation {
     if found.explains(groups, whole.week, a, b) { goes_before(whole.groups, whole.week, a, b) }
   } by {
-    (winner, loser) = (found.ahead.sibling(), found.behind.sibling())
-    prove winner == loser or fair_order.decides(groups, whole.week, a, winner, b, loser)
     more_groups_keep_order(whole, groups, a, b)
   }
 }
@@ -443,5 +380,4 @@ proof fn first_job_shows_winner(
 
   prove not fair_order.decides(groups, week, b, loser, a, winner)
   same_winner(ranking, ranking.node_of(winner), ranking.node_of(loser))
-  same_winner(ranking, ranking.node_of(loser), ranking.node_of(winner))
 }

@@ -129,17 +129,6 @@ fn Tree.rank(self, edit siblings: List<Int>) {
   proved require has_no_repeats(siblings)
   claim is_permutation(siblings, old siblings) and is_ranked(self, siblings)
 
-  prove every a in siblings {
-    every b in siblings {
-      every c in siblings {
-        not (@outranks(a, b) and @outranks(b, a))
-          and (not @outranks(a, c) or @outranks(a, b) or @outranks(b, c))
-      }
-    }
-  } by {
-    outranks_is_an_order(self, a, b, c)
-  }
-
   siblings.sort_with((a, b) => @outranks(a, b))
 }
 
@@ -172,6 +161,7 @@ pub fn Tree.walk(self) -> List<Int> {
   var pending: List<Int> = [root]  // The best is last.
   prove every node in 0..@nodes.size { @is_within(node, root) } by { within_root(self, node) }
   while not pending.is_empty() {
+    // The visited nodes are in order, and come before all that are pending.
     invariant is_in_order(self, visited, pending)
 
     // Each node has been visited, or is within one that's pending.

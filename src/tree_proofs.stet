@@ -24,12 +24,6 @@ spec fn branch_toward(tree: Tree, node: Int, top: Int) -> Int {
 
 // ## Siblings
 
-proof fn outranks_is_an_order(tree: Tree, a: Int, b: Int, c: Int) {
-  require tree.has(a), tree.has(b), tree.has(c)
-  claim not (tree.outranks(a, b) and tree.outranks(b, a))
-  claim if tree.outranks(a, c) { tree.outranks(a, b) or tree.outranks(b, c) }
-}
-
 spec fn has_no_repeats(nodes: [Int]) -> Bool {
   every j, node in nodes {
     every i in 0..j { nodes[i] != node }

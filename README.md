@@ -59,23 +59,48 @@ A comparison is about the last queue that had both jobs, so it stays the same on
 
 ## What's proved
 
-These hold for every tree and all figures, in the functions that do the ranking and the arithmetic:
+A proof can't see what a SQL statement does, so each of these starts from the rows that were read, and ends at a reply's fields or the rows to be saved. They hold for every tree and all figures, in calls that return. None of them rules out a panic, which would fail its request with 500.
 
-- Of two siblings, the one with less use per share outranks the other, with no rounding in the comparison.
-- The walk down the tree gives everything in it once. If a group outranks its sibling, all that's beneath it comes before all that's beneath the sibling.
-- The place where two jobs are found to part is a pair of siblings, with one job beneath each.
-- Charging a job adds exactly its minutes to each group in the line that it's given.
-- Adding a subgroup changes no comparison between existing groups, and a job costs a group the same standing wherever beneath it the job ran.
-- A job that's posted in the week it finished counts in full, and faded use halves each week, rounded down.
+**The queue** (`Ranking.queue`, against the order in src/fair_order.stet)
+
+- It has each waiting job that was read, once, and nothing else.
+- If a group outranks its sibling, all of its jobs are ahead of all of the sibling's. A group's own jobs count as a sibling of its subgroups, with its `own_shares`.
+- Of two siblings, the one with less faded use per share outranks the other, with no rounding in the comparison. A tie goes to more shares, and then to the older.
+- One group's jobs go oldest first.
+- If a group's jobs are behind a sibling's, adding subgroups and waiting jobs leaves all of them behind, including the new ones.
+
+**A comparison** (`Occasion.new`, `Comparison.new` and `ranking.separate`)
+
+- It picks the last point at which both jobs were waiting, and `as_of` is that time. It says `never_waited_together` exactly when there's no such point.
+- Its `level`, `ahead` and `reason`, and each side's group, shares and faded use, are true of the groups that were read for that point.
+- It reads only the groups above its two jobs, and still puts the same job ahead as any queue does that has both jobs and those groups, in that week.
+
+**A charge** (`group.charged` and src/usage.stet)
+
+- It adds exactly the job's minutes to the total of each group in the line that it's given, and to the own use of just the last. It changes nothing but their use.
+- A job costs a group the same standing wherever beneath it the job ran.
+- A job that's posted in the week it finished counts in full, and a late one adds what it would have faded to. Faded use halves each Monday at 00:00 UTC, rounded down.
+
+**Who may change a group** (the top of src/main.stet, for every route)
+
+- A change to a group's shares or head is saved only for an administrator or the head of a group above it.
+- A change to its name or `own_shares`, or a new subgroup, is saved only for those people or its own head.
+- The heads are read after the write has taken its turn, in the same transaction.
+
+Those three rely on src/access.stet to identify the caller, and to have no way to write to groups but `groups_to_change`.
 
 ## What's checked at run time
 
-At every commit, Postgres checks that a changed group's minutes are its own plus its subgroups', that its own have grown by exactly the job that finished, and that no finished job is changed or deleted.
+- At every commit, Postgres checks that a changed group's minutes are its own plus its subgroups', that its own have grown by exactly the job that finished, and that no finished job is changed or deleted.
+- Each queue and comparison checks that its groups and jobs came oldest first, and that no job's group or group's parent is missing.
+- Each line of groups that's read for a charge, a permission or a comparison is checked to run unbroken from the whole cluster down to its group.
 
 ## What's only tested
 
-- Loading and saving rows, building the tree from them, and turning its answers into the queue and the explanation. Random histories are compared with a plain model, including explanations of jobs that have left the queue.
-- When a week begins, and how much a job weighs if it's posted late.
-- Who may do what.
-- That a job is charged once despite repeats, races, crashes and lost replies, and with two copies running.
+- Loading and saving rows, including a group's earlier versions, and the routes' passing them to the proved functions. Random histories are compared with a plain model: each queue, the totals, and each comparison's winner, reason, level and figures, even after its jobs have left the queue.
+- The words of each `explanation`, `started_out_of_turn`, the time that's picked for jobs that never waited together, showing faded use as minutes, and the queue's `limit`.
+- How a job goes from one state to another, and which week its `finished_at` is charged to.
+- Signing in, who may report jobs and manage accounts, and that a change which is allowed is accepted.
+- That writes take turns. A job is charged once despite repeats, races, crashes and lost replies, and with two copies running. A head who is being replaced changes shares before that, or not at all.
+- That time stands still if the clock is set back.
 - Size. On four cores, with 20,000 groups, a queue of 200,000 jobs took 0.6 s and one of a million 2.5 s. Finishing a faculty's job took about 12 ms, and one 10,000 levels down 4 to 5 s. Writes take turns, so others wait for that.

@@ -1,6 +1,7 @@
 import keys
-import server/scenarios { anonymous }
-import ./scene { add_person, admin, with_server }
+import tasks
+import server/scenarios { anonymous, wait }
+import ./scene { add_group, add_person, admin, cluster, submit, with_server }
 
 with scenarios
 with Keys, keys.KeyChecks = scene.secrets()
@@ -25,5 +26,39 @@ test "only administrators hand out tokens, and a new token ends the last one" {
     expect ann.client.get("/accounts").status() == 401
     expect admin().post("/accounts/99/token", "").status() == 404
     expect admin().post("/accounts/1/token", "").text_at("code") == "token_is_a_setting"
+  })
+}
+
+test "someone who has been shut out saves nothing by a request that was already on its way" {
+  with_server(() => {
+    lab = add_group(cluster, "Lab")
+    submit("waiting", lab)
+    for at, (method, path, body) in [
+      ("POST", "/accounts/2/token", `{}`),  // The first caller's own account.
+      ("POST", "/accounts", `{"name":"back door","role":"administrator"}`),
+      ("POST", "/groups", `{"parent_id":1,"name":"Mine","shares":9}`),
+      ("PATCH", "/groups/2", `{"shares":9}`),
+      ("POST", "/jobs", `{"id":"new","group_id":2}`),
+      ("POST", "/jobs/waiting/start", `{}`),
+      ("POST", "/jobs/waiting/cancel", `{}`),
+      (
+        "POST",
+        "/jobs/waiting/finish",
+        `{"group_id":2,"processor_minutes":9,"finished_at":"2027-03-01T09:00:00Z"}`,
+      ),
+    ] {
+      leaver = add_person("leaver {at}", "administrator")
+      (status, _) = tasks.all(
+        () => leaver.client.with_slow_body(400ms).call(method, path, body).status(),
+        () => {
+          wait(100ms)
+          expect admin().post("/accounts/{leaver.id}/token", "").status() == 201
+        },
+      )
+      expect (path, status) == (path, 401)
+    }
+
+    expect admin().get("/jobs/waiting").text_at("state") == "waiting"
+    expect admin().get("/groups/{lab}").int_at("shares") == 1
   })
 }

@@ -22,48 +22,53 @@ const scheduler_rank = 1
 expect scheduler_rank == Int(Role.scheduler)
 
 // An administrator counts as one too.
-pub type Scheduler = verbs.HasRole<Text, scheduler_rank>
-pub type Administrator = Staff<Text>
+pub type Scheduler = verbs.HasRole<Caller, scheduler_rank>
+pub type Administrator = Staff<Caller>
 
 // The first migration adds this account.
 pub const first_admin_id = 1
 
+// An account, and the token that it signed in with. That's none for ADMIN_TOKEN.
+pub type Caller { pub readonly account_id: Int, token_hash: [u8; 32]? }
+
 data TokenOwner is Row { id: Int, role: Role }
 
 // The first administrator's token is a setting. Every other is stored, as its hash.
-pub fn sign_in(request: http.SignInRequest, admin_token: keys.Key) -> auth.SignIn<Text> {
+pub fn sign_in(request: http.SignInRequest, admin_token: keys.Key) -> auth.SignIn<Caller> {
   proof = auth.verify_key("ADMIN_TOKEN", request.bearer(), admin_token) catch e {
     return auth.key_unavailable(e)
   }
 
   if proof is not none {
-    return auth.by_proof_lookup(proof, _ => :found("{first_admin_id}", Int(Role.administrator)))
+    admin = Caller { account_id: first_admin_id, token_hash: none }
+    return auth.by_proof_lookup_with_id(proof, _ => :found(admin, Int(Role.administrator)), name_of)
   }
 
-  auth.by_hash(request.bearer(), hash => {
-    owner = Accounts.whole().find_by_token<TokenOwner>("token_hash", hash) else return :unknown
-    :found("{owner.id}", Int(owner.role))
-  })
+  auth.by_hash_with_id(request.bearer(), find_caller, name_of)
 }
 
-pub fn account_id(caller: SignedIn<Text>) -> Int {
-  caller.id.to_int() else panic("sign_in gives a number")
+fn find_caller(take hash: [u8; 32]) -> auth.LookupResult<Caller> {
+  owner = Accounts.whole().find_by_token<TokenOwner>("token_hash", hash) else return :unknown
+  :found(Caller { account_id: owner.id, token_hash: hash }, Int(owner.role))
 }
 
-pub fn is_administrator(caller: SignedIn<Text>) -> Bool { caller.role == Int(Role.administrator) }
+// The library keeps idempotency keys under this name, so it's the same for each of their tokens.
+fn name_of(caller: Caller) -> Text { "{caller.account_id}" }
+
+pub fn is_administrator(caller: SignedIn<Caller>) -> Bool { caller.role == Int(Role.administrator) }
 
 // True if the caller manages the last group of `lineage`. Its head does, and so do the heads above
 // it and the administrators.
-pub spec fn manages(caller: SignedIn<Text>, lineage: [Group]) -> Bool {
+pub spec fn manages(caller: SignedIn<Caller>, lineage: [Group]) -> Bool {
   caller.role == Int(Role.administrator)
-    or any above in lineage { above.head_id is some(head) and caller.id.to_int() == head }
+    or any above in lineage { above.head_id == caller.id.account_id }
 }
 
 // Fails with 403 if they don't.
-pub fn check_manages(caller: SignedIn<Text>, lineage: [Group]) {
+pub fn check_manages(caller: SignedIn<Caller>, lineage: [Group]) {
   claim succeeds == manages(caller, lineage)
 
-  if not (is_administrator(caller) or lineage.any(above => above.head_id == account_id(caller))) {
+  if not (is_administrator(caller) or lineage.any(above => above.head_id == caller.id.account_id)) {
     fail error.forbidden("That's for a head higher up the tree.", code: "not_head")
   }
 }

@@ -7,9 +7,9 @@ import server/db { Page, Tx }
 import server/http { Created, SignedIn }
 import server/owned
 import server/verbs { Verbs }
-import ./access { Administrator, Role }
+import ./access { Administrator, Caller, Role }
 
-pub fn add_routes(edit router: http.Router<Text>) {
+pub fn add_routes(edit router: http.Router<Caller>) {
   router.read("GET /accounts", list_accounts)
   router.change("POST /accounts", add_account)
 
@@ -19,7 +19,7 @@ pub fn add_routes(edit router: http.Router<Text>) {
 
 data Account is Json, Row { id: Int, name: Text, role: Role }
 
-fn list_accounts(_: SignedIn<Text>, paging: owned.Wanted<1000>) -> Page<Account> {
+fn list_accounts(_: SignedIn<Caller>, paging: owned.Wanted<1000>) -> Page<Account> {
   db.page<Account>(access.accounts(), "id", paging.page())
 }
 

@@ -4,6 +4,7 @@ import json { Json }
 import server/db { Tx }
 import server/http { SignedIn }
 import server/verbs { Verbs }
+import ./access { Caller }
 import ./group { Group }
 import ./job { Job, JobId, JobView }
 import ./ranking { Branch, Separation, Waiting }
@@ -11,7 +12,7 @@ import ./timeline { Instant }
 import ./usage
 import ./standing
 
-pub fn add_routes(edit router: http.Router<Text>) { router.query("GET /comparison", compare) }
+pub fn add_routes(edit router: http.Router<Caller>) { router.query("GET /comparison", compare) }
 
 data Pair is http.Query { a: JobId, b: JobId }
 
@@ -47,7 +48,7 @@ data Comparison {
 
 Comparison is Json { writes_null = true }
 
-fn compare(_: SignedIn<Text>, edit tx: Tx, pair: Pair) -> Comparison {
+fn compare(_: SignedIn<Caller>, edit tx: Tx, pair: Pair) -> Comparison {
   if pair.a == pair.b {
     fail error.bad_request("Name two different jobs.", code: "same_job")
   }

@@ -8,13 +8,13 @@ import server/http { Created, SignedIn }
 import server/owned
 import server/row
 import server/verbs { Verbs }
-import ./access
+import ./access { Caller }
 import ./group { Group, Name }
 import ./standing { Shares }
 import ./timeline { Turn }
 import ./usage { Week }
 
-pub fn add_routes(edit router: http.Router<Text>) {
+pub fn add_routes(edit router: http.Router<Caller>) {
   router.query("GET /groups", list_groups)
   router.query("GET /groups/:id", show_group)
   router.change("POST /groups", create_group)
@@ -52,7 +52,7 @@ fn view(shown: Group, week: Week) -> GroupView {
 data Filter is http.Query { parent_id: Int? = none }
 
 fn list_groups(
-  _: SignedIn<Text>,
+  _: SignedIn<Caller>,
   edit tx: Tx,
   filter: Filter,
   paging: owned.Wanted<1000>,
@@ -64,7 +64,7 @@ fn list_groups(
   Page { items: page.items.map(item => view(item, week)), next: page.next }
 }
 
-fn show_group(_: SignedIn<Text>, edit tx: Tx, id: Int) -> GroupView {
+fn show_group(_: SignedIn<Caller>, edit tx: Tx, id: Int) -> GroupView {
   view(group.find(edit tx, id), timeline.now(edit tx).week())
 }
 
@@ -78,12 +78,12 @@ pub data NewGroup is Json {
 
 data Added is Json, Row { id: Int }
 
-fn create_group(caller: SignedIn<Text>, edit tx: Tx, new: NewGroup) -> Created<Added> {
+fn create_group(caller: SignedIn<Caller>, edit tx: Tx, new: NewGroup) -> Created<Added> {
   turn = timeline.take_turn(edit tx)
   access.check_manages(caller, group.lineage(edit tx, new.parent_id))
   check_head(edit tx, new.head_id)
   check_quota(edit tx, caller)
-  Created(insert_group(edit tx, turn, new, access.account_id(caller)))
+  Created(insert_group(edit tx, turn, new, caller.id.account_id))
 }
 
 fn insert_group(edit tx: Tx, turn: Turn, new: NewGroup, creator_id: Int) -> Added {
@@ -99,7 +99,7 @@ fn insert_group(edit tx: Tx, turn: Turn, new: NewGroup, creator_id: Int) -> Adde
 
 data Terms is Json { name: Name, head_id: Int?, shares: Shares, own_shares: Shares }
 
-fn change_group(caller: SignedIn<Text>, edit tx: Tx, id: Int, patch: http.Patch<Terms>) {
+fn change_group(caller: SignedIn<Caller>, edit tx: Tx, id: Int, patch: http.Patch<Terms>) {
   turn = timeline.take_turn(edit tx)
   lineage = group.lineage(edit tx, id)
   access.check_manages(caller, lineage)
@@ -141,13 +141,11 @@ fn check_head(edit tx: Tx, head_id: Int?) {
 // can't add groups without end.
 pub data Quota { groups_per_head: Int }
 
-fn check_quota(edit tx: Tx, caller: SignedIn<Text>) {
+fn check_quota(edit tx: Tx, caller: SignedIn<Caller>) {
   if access.is_administrator(caller) { return }
 
   created = row.required(
-    tx.one<Int>(
-      "select count(*) from {access.groups()} where creator_id = {access.account_id(caller)}"
-    )
+    tx.one<Int>("select count(*) from {access.groups()} where creator_id = {caller.id.account_id}")
   )
   if created >= settings.Given<Quota>.get().groups_per_head {
     fail error.conflict("You've created as many groups as a head may.", code: "too_many_groups")

@@ -4,14 +4,14 @@ import json { Json }
 import server/db { Tx }
 import server/http { Created, SignedIn }
 import server/verbs { Verbs }
-import ./access { Scheduler }
+import ./access { Caller, Scheduler }
 import ./group
 import ./job { Job, JobId, JobView }
 import ./timeline { Turn }
 import ./usage { Charge, TooManyMinutes }
 
 // A job's id makes each of these safe to repeat at any time, so they need no idempotency key.
-pub fn add_routes(edit router: http.Router<Text>) {
+pub fn add_routes(edit router: http.Router<Caller>) {
   router.query("GET /jobs/:id", show_job)
   router.change("POST /jobs", submit_job, key: :ignored)
   router.change("POST /jobs/:id/start", start_job, key: :ignored)
@@ -19,7 +19,7 @@ pub fn add_routes(edit router: http.Router<Text>) {
   router.change("POST /jobs/:id/finish", finish_job, key: :ignored)
 }
 
-fn show_job(_: SignedIn<Text>, edit tx: Tx, id: JobId) -> JobView { job.find(edit tx, id).view() }
+fn show_job(_: SignedIn<Caller>, edit tx: Tx, id: JobId) -> JobView { job.find(edit tx, id).view() }
 
 data Submission is Json { id: JobId, group_id: Int }
 

@@ -8,7 +8,7 @@ import system
 import server/config
 import server/db { Db }
 import server/http
-import ./access { Role }
+import ./access { Caller, Role }
 import ./accounts
 import ./comparison
 import ./database
@@ -51,7 +51,7 @@ spec fn caller_manages(lineage: [Group]) -> Bool {
 
 // ## The server
 
-fn add_routes(edit router: http.Router<Text>) {
+fn add_routes(edit router: http.Router<Caller>) {
   accounts.add_routes(edit router)
   groups.add_routes(edit router)
   jobs.add_routes(edit router)

@@ -3,12 +3,12 @@ import json { Json }
 import server/db
 import server/http { SignedIn }
 import server/verbs { Verbs }
-import ./access
+import ./access { Caller }
 import ./group { Group }
 import ./ranking { Ranking, Waiting }
 import ./timeline
 
-pub fn add_routes(edit router: http.Router<Text>) {
+pub fn add_routes(edit router: http.Router<Caller>) {
   // The scheduler can't do without its queue, so a long one is finished even on a busy server.
   roomy = http.Options { cpu: 1s, memory: 1 << 30, slow: :finish }
   router.with(roomy, routes => routes.read("GET /queue", show_queue))
@@ -19,7 +19,7 @@ data Wanted is http.Query { limit: Limit? = none }
 data Queue is Json { as_of: Moment, waiting: Int, jobs: List<Waiting> }
 
 // There are no pages, since the order could change between two of them.
-fn show_queue(_: SignedIn<Text>, request: http.Request, wanted: Wanted) -> Queue {
+fn show_queue(_: SignedIn<Caller>, request: http.Request, wanted: Wanted) -> Queue {
   (now, groups, jobs) = db.snapshot(
     tx => (
       timeline.now(edit tx),

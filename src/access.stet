@@ -5,6 +5,7 @@ import json { Json }
 import keys
 import sql { Row }
 import server/auth
+import server/db { Tx }
 import server/http { SignedIn, Staff }
 import server/tables
 import server/verbs
@@ -54,6 +55,15 @@ fn find_caller(take hash: [u8; 32]) -> auth.LookupResult<Caller> {
 
 // The library keeps idempotency keys under this name, so it's the same for each of their tokens.
 fn name_of(caller: Caller) -> Text { "{caller.account_id}" }
+
+// Fails with 401 if the caller's token has been replaced since they signed in.
+fn check_token(edit tx: Tx, caller: SignedIn<Caller>) {
+  hash = caller.id.token_hash else return
+  owner_id = tx.one<Int>("select id from {accounts()} where token_hash = {hash}")
+  if owner_id != caller.id.account_id {
+    fail error.new(401, "That token has been replaced.", code: "token_replaced")
+  }
+}
 
 pub fn is_administrator(caller: SignedIn<Caller>) -> Bool { caller.role == Int(Role.administrator) }
 

@@ -18,8 +18,19 @@ import ./jobs
 import ./queue
 import ./timeline
 
-// ## Who may change a group
+// ## Who may write
 // These cover every route, including any that's added later.
+
+// Someone who has been shut out saves nothing, however early their request began. A token is only
+// replaced in a turn, and each write checks its caller's in its own turn.
+claim before access.accounts_to_change inside db.change { is_still_signed_in() }
+claim before access.groups_to_change inside db.change { is_still_signed_in() }
+claim before access.jobs_to_change inside db.change { is_still_signed_in() }
+
+spec fn is_still_signed_in() -> Bool {
+  timeline.take_turn returned _
+    and after timeline.take_turn(_) returned _ { access.check_token returned _ }
+}
 
 claim never uses access.groups_to_change except [group.save, groups.insert_group]
 

@@ -18,6 +18,7 @@ SPEC.md leaves these open. Each has the answer that the service gives today.
 5. Every waiting job is in the queue, once.
 6. The explanation that I'm given for two jobs agrees with the queue that they were in.
 7. Nobody changes a group's shares but an administrator or the head of a group above it.
+8. Once an account has been given a new token, nothing more is saved with its last one.
 
 ## Other rules
 - A group can't be moved or deleted, and a finished job can't be changed. An idle group costs its siblings nothing.
@@ -30,4 +31,4 @@ SPEC.md leaves these open. Each has the answer that the service gives today.
 - Faded use is rounded down to 1/65,536 of a minute. Recorded minutes are never rounded.
 - If the database's clock is set back, the service's time stands still at that of its last write until the clock catches up.
 - A start is explained by the standings when it was reported, so the scheduler should report it promptly.
-- A new token ends an account's last one, which is also how to shut someone out. Account 1 has only `ADMIN_TOKEN`.
+- A new token ends an account's last one, which is also how to shut someone out. A write that was on its way gets 401, but a read may finish. Account 1 has only `ADMIN_TOKEN`.

@@ -89,6 +89,10 @@ A proof can't see what a SQL statement does, so each of these starts from the ro
 
 Those three rely on src/access.stet to identify the caller, and to have no way to write to groups but `groups_to_change`.
 
+**Shutting someone out** (also there, for every route)
+
+- A write to an account, a group or a job first takes its turn, and then calls the check of its caller's token. That the check refuses a replaced token is only tested. This relies on src/access.stet to have no way to write to them but its three `_to_change` functions.
+
 ## What's checked at run time
 
 - At every commit, Postgres checks that a changed group's minutes are its own plus its subgroups', that its own have grown by exactly the job that finished, and that no finished job is changed or deleted.

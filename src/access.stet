@@ -56,6 +56,13 @@ fn find_caller(take hash: [u8; 32]) -> auth.LookupResult<Caller> {
 // The library keeps idempotency keys under this name, so it's the same for each of their tokens.
 fn name_of(caller: Caller) -> Text { "{caller.account_id}" }
 
+// Takes the caller's turn. Call this before reading anything that the write depends on.
+pub fn begin_write(edit tx: Tx, caller: SignedIn<Caller>) -> Turn {
+  turn = timeline.take_turn(edit tx)
+  check_token(edit tx, caller)
+  turn
+}
+
 // Fails with 401 if the caller's token has been replaced since they signed in.
 fn check_token(edit tx: Tx, caller: SignedIn<Caller>) {
   hash = caller.id.token_hash else return
@@ -90,7 +97,7 @@ Accounts is tables.Shared { name = "account" }
 
 pub fn accounts() -> sql.Rows<Accounts> { Accounts.rows().read_only() }
 
-pub fn accounts_to_change(_: Administrator) -> sql.Writable<Accounts, sql.Everyone> {
+pub fn accounts_to_change(_: Administrator, _: Turn) -> sql.Writable<Accounts, sql.Everyone> {
   Accounts.rows()
 }
 

@@ -29,9 +29,10 @@ data NewAccount is Json { name: Name, role: Role }
 data Added is Json, Row { id: Int }
 
 fn add_account(admin: Administrator, edit tx: Tx, new: NewAccount) -> Created<Added> {
+  turn = access.begin_write(edit tx, http.caller_of_staff(admin))
   added = tx.execute_one<Added>("""
-    insert into {access.accounts_to_change(admin)} (name, role) values ({new.name}, {new.role})
-    on conflict (name) do nothing returning id
+    insert into {access.accounts_to_change(admin, turn)} (name, role)
+    values ({new.name}, {new.role}) on conflict (name) do nothing returning id
     """)
   Created(added else fail error.conflict("Another account has that name.", code: "name_taken"))
 }
@@ -43,9 +44,10 @@ fn replace_token(admin: Administrator, edit tx: Tx, id: Int) -> http.Response {
     fail error.conflict("This account's token is ADMIN_TOKEN.", code: "token_is_a_setting")
   }
 
+  turn = access.begin_write(edit tx, http.caller_of_staff(admin))
   token = auth.new_token()
   tx.must_change(
-    "update {access.accounts_to_change(admin)} set token_hash = {token.hash} where id = {id}"
+    "update {access.accounts_to_change(admin, turn)} set token_hash = {token.hash} where id = {id}"
   )
   http.json_with_token(201, "token", token)
 }

@@ -62,3 +62,18 @@ test "someone who has been shut out saves nothing by a request that was already 
     expect admin().get("/groups/{lab}").int_at("shares") == 1
   })
 }
+
+test "an administrator who races their own shutting out is left with no token" {
+  set_time_limit(5m)
+  with_server(() => {
+    leaver = add_person("leaver", "administrator")
+    callers = [admin(), leaver.client]
+    replies = simulate(only: [], () => {
+      tasks.map_index(2, at => callers[at].post("/accounts/{leaver.id}/token", ""))
+    })
+
+    // The account has one token, and it's the one that the leaver never saw.
+    expect replies[1].status() is 201 | 401
+    expect scene.with_token("kept", replies[0].text_at("token")).get("/queue").status() == 200
+  })
+}

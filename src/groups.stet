@@ -79,7 +79,7 @@ pub data NewGroup is Json {
 data Added is Json, Row { id: Int }
 
 fn create_group(caller: SignedIn<Caller>, edit tx: Tx, new: NewGroup) -> Created<Added> {
-  turn = timeline.take_turn(edit tx)
+  turn = access.begin_write(edit tx, caller)
   access.check_manages(caller, group.lineage(edit tx, new.parent_id))
   check_head(edit tx, new.head_id)
   check_quota(edit tx, caller)
@@ -100,7 +100,7 @@ fn insert_group(edit tx: Tx, turn: Turn, new: NewGroup, creator_id: Int) -> Adde
 data Terms is Json { name: Name, head_id: Int?, shares: Shares, own_shares: Shares }
 
 fn change_group(caller: SignedIn<Caller>, edit tx: Tx, id: Int, patch: http.Patch<Terms>) {
-  turn = timeline.take_turn(edit tx)
+  turn = access.begin_write(edit tx, caller)
   lineage = group.lineage(edit tx, id)
   access.check_manages(caller, lineage)
 

@@ -24,7 +24,7 @@ fn show_job(_: SignedIn<Caller>, edit tx: Tx, id: JobId) -> JobView { job.find(e
 data Submission is Json { id: JobId, group_id: Int }
 
 fn submit_job(scheduler: Scheduler, edit tx: Tx, sent: Submission) -> Created<JobView> {
-  turn = timeline.take_turn(edit tx)
+  turn = access.begin_write(edit tx, scheduler.caller)
   Created(find_or_add(scheduler, edit tx, turn, sent.id, sent.group_id).view())
 }
 
@@ -40,7 +40,7 @@ fn find_or_add(scheduler: Scheduler, edit tx: Tx, turn: Turn, id: JobId, group_i
 }
 
 fn start_job(scheduler: Scheduler, edit tx: Tx, id: JobId) -> JobView {
-  turn = timeline.take_turn(edit tx)
+  turn = access.begin_write(edit tx, scheduler.caller)
   known = job.find(edit tx, id)
   started = known.started(turn)
   tx.save(access.jobs_to_change(scheduler, turn), known, started)
@@ -48,7 +48,7 @@ fn start_job(scheduler: Scheduler, edit tx: Tx, id: JobId) -> JobView {
 }
 
 fn cancel_job(scheduler: Scheduler, edit tx: Tx, id: JobId) -> JobView {
-  turn = timeline.take_turn(edit tx)
+  turn = access.begin_write(edit tx, scheduler.caller)
   known = job.find(edit tx, id)
   canceled = known.canceled(turn)
   tx.save(access.jobs_to_change(scheduler, turn), known, canceled)
@@ -76,7 +76,7 @@ fn Finish.charge(self, now: Moment) -> Charge {
 }
 
 fn finish_job(scheduler: Scheduler, edit tx: Tx, id: JobId, sent: Finish) -> JobView {
-  turn = timeline.take_turn(edit tx)
+  turn = access.begin_write(edit tx, scheduler.caller)
   charge = sent.charge(turn.at)
   known = find_or_add(scheduler, edit tx, turn, id, sent.group_id)
   if known.state == :finished {

@@ -1,5 +1,5 @@
-// Writes to groups and jobs take turns, across all copies of the server. Every finished job changes
-// the root's total, so most of them would have to anyway.
+// Writes take turns, across all copies of the server. Every finished job changes the root's total,
+// so most of them would have to anyway.
 import sql { Row }
 import server/db { Tx }
 import server/row
@@ -16,10 +16,10 @@ pub fn now(edit tx: Tx) -> Instant {
 }
 
 // Shows that this transaction has its turn, so that what it reads from here on is still true when
-// it commits. Writing to a group or a job needs one.
+// it commits. Writing to an account, a group or a job needs one.
 pub check Turn { pub revision: Int, pub at: Moment }
 
-// Call this before reading anything that the write depends on.
+// A route calls this through `access.begin_write`.
 pub fn take_turn(edit tx: Tx) -> Turn {
   next = row.required(tx.execute_one<Instant>("""
     update timeline set revision = revision + 1, at = greatest(at, now()) returning revision, at

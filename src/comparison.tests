@@ -159,3 +159,19 @@ test "jobs that never waited together have the figures from when the later one a
     expect reply.json_at("a.faded_minutes") == "50" and reply.json_at("b.faded_minutes") == "0"
   })
 }
+
+test "an explanation's figures aren't rounded so far that they say the opposite" {
+  with_server(() => {
+    (science, arts) = (add_group(cluster, "Science", 60), add_group(cluster, "Arts", 10))
+    long_ago = Clock.now() - scene.one_week * 16
+    for (id, faculty, minutes) in [("s", science, 900), ("a", arts, 300)] {
+      expect scene.post_finish("{id}-done", faculty, minutes, long_ago).status() == 200
+      submit(id, faculty)
+    }
+
+    expect ask("s", "a").text_at("explanation")
+      == "Job s ranked ahead of job a at level 1, within Cluster: Science (0.01373291015625 faded "
+        + "minutes on 60 shares) had used less per share than Arts (0.00457763671875 faded minutes "
+        + "on 10 shares)."
+  })
+}

@@ -175,3 +175,69 @@ test "an explanation's figures aren't rounded so far that they say the opposite"
         + "on 10 shares)."
   })
 }
+
+fn branch_with(ticks: usage.Ticks, shares: standing.Shares) -> Branch {
+  lab = Group {
+    id: 2,
+    parent_id: 1,
+    name: "Lab",
+    head_id: none,
+    shares,
+    own_shares: 1,
+    total: usage.unused,
+    own_minutes: 0,
+    own_ticks: 0,
+    own_week: 0,
+  }
+
+  Branch {
+    job_id: "job",
+    group: lab,
+    is_own_jobs: false,
+    standing: standing.Standing { ticks, shares },
+  }
+}
+
+// Reads the figure that a text begins with, in units of 10^-16 minutes.
+fn figure_in(text: Str) -> i128 {
+  (whole, places) = text.cut(' ').0.cut('.')
+  digits = whole + (places else "").pad_end(16, '0')
+  var figure = i128(0)
+  for digit in digits.bytes {
+    figure = figure * 10 + (digit.to_digit(10) else panic("a digit"))
+  }
+
+  figure
+}
+
+// With any more, this test's own products wouldn't fit in an i128.
+type DrawnShares = Int where 1 <= it <= 100_000_000
+type WeeksIdle = Int where 0 <= it <= 62
+
+test "a reader who divides an explanation's figures by its shares comes to the same verdict" (
+  ticks: [usage.Ticks; 2],
+  shares: [DrawnShares; 2],
+  weeks: WeeksIdle,
+) {
+  // Sides are drawn apart, level, and a tick from level.
+  per_share = (ticks[0] >> weeks) / (shares[0] + shares[1])
+  used = each(
+    (ticks[0] >> weeks, ticks[1] >> weeks),
+    (per_share * shares[0], per_share * shares[1]),
+    (per_share * shares[0], per_share * shares[1] + 1),
+  )
+  var ahead = branch_with(used.0, shares[0]), behind = branch_with(used.1, shares[1])
+  if behind.standing.beats(ahead.standing) { swap(edit ahead, edit behind) }
+  found = Separation { within: ahead.group, depth: 1, ahead, behind }
+  explanation = explain(found, reason_for(found))
+
+  figures = explanation.split('(').list()[1..].map(part => figure_in(part))
+  (ours, theirs) = (figures[0] * behind.standing.shares, figures[1] * ahead.standing.shares)
+  expect if explanation.contains("had used less") { ours < theirs } else { ours == theirs }
+
+  // Each is also within half a hundredth of the true figure.
+  for at, side in [ahead, behind] {
+    off_by = figures[at] - i128(side.standing.ticks) * 5.pow(16)
+    expect -5 * 10.pow(13) <= off_by <= 5 * 10.pow(13)
+  }
+}

@@ -29,6 +29,7 @@ SPEC.md leaves these open. Each has the answer that the service gives today.
 - A job has 0 to 10^10 processor minutes, and the whole cluster's total stops at 10^14.
 - `finished_at` may be up to five minutes ahead of the database's clock, and then counts in the present week. One that's later, or before 1970, is refused.
 - Faded use is rounded down to 1/65,536 of a minute. Recorded minutes are never rounded.
+- An explanation gives faded minutes to two places, or exactly if the rounded figures wouldn't bear it out.
 - If the database's clock is set back, the service's time stands still at that of its last write until the clock catches up.
 - A start is explained by the standings when it was reported, so the scheduler should report it promptly.
 - A new token ends an account's last one, which is also how to shut someone out. A write that was on its way gets 401, but a read may finish. Account 1 has only `ADMIN_TOKEN`.

@@ -10,7 +10,7 @@ import ./job { Job, JobId, JobView }
 import ./ranking { Branch, Separation, Waiting }
 import ./timeline { Instant }
 import ./usage
-import ./standing
+import ./standing { Standing }
 
 pub fn add_routes(edit router: http.Router<Caller>) { router.query("GET /comparison", compare) }
 
@@ -182,7 +182,8 @@ fn reason_for(found: Separation) -> Reason {
 }
 
 fn explain(found: Separation, reason: Reason) -> Text {
-  (ahead, behind) = (describe(found.ahead), describe(found.behind))
+  is_exact = rounding_misleads(found.ahead.standing, found.behind.standing, reason)
+  (ahead, behind) = (describe(found.ahead, is_exact), describe(found.behind, is_exact))
   tie = "{ahead} and {behind} had used the same for their shares"
   place = "at level {found.depth}, within {found.within.name}"
   cause = match reason {
@@ -197,8 +198,16 @@ fn explain(found: Separation, reason: Reason) -> Text {
   "Job {found.ahead.job_id} ranked ahead of job {found.behind.job_id} {place}: {cause}."
 }
 
-fn describe(branch: Branch) -> Text {
+// True if figures with two places wouldn't bear the reason out.
+fn rounding_misleads(ahead: Standing, behind: Standing, reason: Reason) -> Bool {
+  ours = i128(usage.in_hundredths(ahead.ticks)) * behind.shares
+  theirs = i128(usage.in_hundredths(behind.ticks)) * ahead.shares
+  if reason == :less_use_per_share { ours >= theirs } else { ours != theirs }
+}
+
+fn describe(branch: Branch, is_exact: Bool) -> Text {
   name = if branch.is_own_jobs { "{branch.group.name}'s own jobs" } else { "{branch.group.name}" }
-  minutes = usage.in_minutes(branch.standing.ticks).to_fixed(2)
+  ticks = branch.standing.ticks
+  minutes = if is_exact { usage.exact_text(ticks) } else { usage.rounded_text(ticks) }
   "{name} ({minutes} faded minutes on {branch.standing.shares.with_noun("share", "shares")})"
 }

@@ -241,3 +241,10 @@ test "a reader who divides an explanation's figures by its shares comes to the s
     expect -5 * 10.pow(13) <= off_by <= 5 * 10.pow(13)
   }
 }
+
+test "the least use that there can be isn't shown as none" {
+  (ahead, behind) = (branch_with(0, 1), branch_with(1, 1))
+  explanation =
+    explain(Separation { within: ahead.group, depth: 1, ahead, behind }, :less_use_per_share)
+  expect explanation.contains("(0 faded") and explanation.contains("(0.0000152587890625 faded")
+}

@@ -97,5 +97,22 @@ pub fn Usage.plus(self, charge: Charge) -> Usage {
   Usage { minutes, ticks: @ticks_in(week) + added, week }
 }
 
-// For people to read. Ranking never uses this.
+// ## Faded minutes, for people to read
+// Ranking never uses these.
+
 pub fn in_minutes(ticks: Ticks) -> F64 { F64(ticks) / F64(ticks_per_minute) }
+
+pub fn in_hundredths(ticks: Ticks) -> Int {
+  Int((i128(ticks) * 100 + ticks_per_minute / 2) / ticks_per_minute)
+}
+
+pub fn rounded_text(ticks: Ticks) -> Text {
+  hundredths = in_hundredths(ticks)
+  "{hundredths / 100}.{(hundredths % 100).zero_pad(2)}"
+}
+
+// A tick is 2^-16 minutes, so 16 places are enough.
+pub fn exact_text(ticks: Ticks) -> Text {
+  places = (ticks % ticks_per_minute) * (10.pow(16) / ticks_per_minute)
+  "{ticks / ticks_per_minute}.{places.zero_pad(16)}".without_trailing_zeros()
+}

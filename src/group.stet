@@ -100,11 +100,14 @@ pub fn lineage(edit tx: Tx, id: Int) -> List<Group> {
   claim if succeeds { result.size > 0 }
   claim if succeeds { is_lineage_of(result, id) }
 
+  // Without the `limit`, Postgres may make this a join that scans every group at each level.
   found = tx.all<Group>("""
     with recursive line as (
       select share_group.* from {access.groups()} where share_group.id = {id}
       union all
-      select share_group.* from line join {access.groups()} on share_group.id = line.parent_id)
+      select parent.* from line, lateral (
+        select share_group.* from {access.groups()}
+        where share_group.id = line.parent_id limit 1) as parent)
     select * from line order by id
     """)
   if found.is_empty() { fail missing() }

@@ -10,7 +10,8 @@ import ./timeline
 
 pub fn add_routes(edit router: http.Router<Caller>) {
   // The scheduler can't do without its queue, so a long one is finished even on a busy server.
-  roomy = http.Options { cpu: 1s, memory: 1 << 30, slow: :finish }
+  // Reading the rows counts toward `cpu`, so that's set to the request's whole time limit.
+  roomy = http.Options { cpu: 30s, memory: 1 << 30, slow: :finish }
   router.with(roomy, routes => routes.read("GET /queue", show_queue))
 }
 

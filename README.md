@@ -75,10 +75,11 @@ A proof can't see what a SQL statement does, so each of these starts from the ro
 - Its `level`, `ahead` and `reason`, and each side's group, shares and faded use, are true of the groups that were read for that point.
 - It reads only the groups above its two jobs, and still puts the same job ahead as any queue does that has both jobs and those groups, in that week.
 
-**A charge** (`group.charged` and src/usage.stet)
+**A charge** (`Finish.charge`, `group.charged` and src/usage.stet)
 
 - It adds exactly the job's minutes to the total of each group in the line that it's given, and to the own use of just the last. It changes nothing but their use.
 - A job costs a group the same standing wherever beneath it the job ran.
+- A job's week is that of its `finished_at`, or the present week if that's earlier.
 - A job that's posted in the week it finished counts in full, and a late one adds what it would have faded to. Faded use halves each Monday at 00:00 UTC, rounded down.
 
 **Who may change a group** (the top of src/main.stet, for every route)
@@ -103,7 +104,7 @@ Those three rely on src/access.stet to identify the caller, and to have no way t
 
 - Loading and saving rows, including a group's earlier versions, and the routes' passing them to the proved functions. Random histories are compared with a plain model: each queue, the totals, and each comparison's winner, reason, level and figures, even after its jobs have left the queue.
 - The words of each `explanation`, `started_out_of_turn`, the time that's picked for jobs that never waited together, showing faded use as minutes, and the queue's `limit`.
-- How a job goes from one state to another, and which week its `finished_at` is charged to.
+- How a job goes from one state to another.
 - Signing in, who may report jobs and manage accounts, and that a change which is allowed is accepted.
 - That writes take turns. A job is charged once despite repeats, races, crashes and lost replies, and with two copies running. A head who is being replaced changes shares before that, or not at all.
 - That time stands still if the clock is set back.

@@ -68,6 +68,13 @@ fn Finish.charge(self, now: Moment) -> Charge {
   claim if succeeds { result.week <= usage.week_of(now) }
   claim if succeeds { result.minutes == @processor_minutes }
 
+  // A job is charged to the week that it finished in, so it never starts to fade early.
+  claim if succeeds {
+    result.week == min(usage.week_of(@finished_at), usage.week_of(now))
+  }
+
+  claim if Moment.epoch() <= @finished_at <= now { succeeds }
+
   if not Moment.epoch() <= @finished_at <= now + max_clock_skew {
     fail error.bad_request("finished_at must be between 1970 and now.", code: "bad_finish_time")
   }

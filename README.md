@@ -87,8 +87,9 @@ A proof can't see what a SQL statement does, so each of these starts from the ro
 - A change to a group's shares or head is saved only for an administrator or the head of a group above it.
 - A change to its name or `own_shares`, or a new subgroup, is saved only for those people or its own head.
 - The heads are read after the write has taken its turn, in the same transaction.
+- A change to a group's use is saved only if `group.charged` made it. That this was given a finished job's charge is only tested.
 
-Those three rely on src/access.stet to identify the caller, and to have no way to write to groups but `groups_to_change`.
+Those four rely on src/access.stet to identify the caller, and to have no way to write to groups but `groups_to_change`.
 
 **Shutting someone out** (also there, for every route)
 

@@ -38,6 +38,10 @@ pub fn Group.own_standing(self, week: Week) -> Standing {
   Standing { ticks: @own().ticks_in(week), shares: @own_shares }
 }
 
+pub spec fn Group.use(self) -> (Usage, Int, Int, Int) {
+  (@total, @own_minutes, @own_ticks, @own_week)
+}
+
 // Every field but those of its use, including any that's added later.
 spec fn Group.without_use(self) -> Group {
   Group { ..self, total: usage.unused, own_minutes: 0, own_ticks: 0, own_week: 0 }

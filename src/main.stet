@@ -49,6 +49,13 @@ claim before group.save(_, _, was, changed) inside db.change {
     })
 }
 
+// Nobody's past use is forgiven: it only changes by adding a finished job's charge.
+claim before group.save(_, _, was, changed) inside db.change {
+  changed.use() == was.use() or any group.charged(line, _) returned charged {
+    any at, listed in line { listed == was and charged.get(at) == changed }
+  }
+}
+
 // A new sibling would dilute a group's share, so it takes the same rights as changing that.
 claim before groups.insert_group(_, _, new, _) inside db.change {
   timeline.take_turn returned _ and after timeline.take_turn(_) returned _ {

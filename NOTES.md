@@ -9,6 +9,11 @@ SPEC.md leaves these open. Each has the answer that the service gives today.
 - **Should running jobs count as use?** They don't, as the spec only speaks of finished ones. So a group stays ahead, however many jobs it starts, until some of them finish.
 - **Should a new subgroup start with no use?** It does, so it goes ahead of its busier siblings. That lets a head reorder jobs inside their own group, as changing shares does, but never outside it.
 - **Who may see what?** Everyone who's signed in sees every group and job, since an explanation is about somebody else's job.
+- **Does "any depth" allow a limit, such as 50 levels?** There's none. Every write waits while a job is charged, at about 0.3 ms a level. So a head who nests their 1,000 groups and runs many short jobs at the bottom can slow the whole cluster to three finished jobs a second. Past about 100,000 levels, a charge would run out of time.
+- **Should an account's requests be limited?** They aren't. Each change to a group keeps a row for good, so a head could add about 1 GB an hour. Each `GET /queue` ranks every job, so many researchers who ask at once delay the scheduler.
+- **What if the database's clock was far ahead during a write?** The service's time stays there until the clock catches up, and jobs count as posted that late. If it's a year, they weigh nothing, so the queue goes by shares alone. Refusing writes after a long jump would prevent that, but would also stop a service that had only been idle.
+- **Did a job start out of turn if it finishes with no start reported?** `started_out_of_turn` is false, as the other job may have started unreported too. If the scheduler nearly always reports starts, true would be the better guess.
+- **Should names that look alike count as the same?** They're compared exactly, so "Physics" and "physics " can be siblings, and a name may have a line break. An account's may even be blank.
 
 ## Rules that must always hold
 1. If my group outranks its sibling, all of our waiting jobs are ahead of all of theirs.

@@ -55,7 +55,7 @@ A comparison is about the last queue that had both jobs, so it stays the same on
 - `ahead`: the id of the job that ranked ahead.
 - `reason`: `less_use_per_share`, `more_shares`, `older_sibling` or `submitted_first`. If no queue had both, it's `never_waited_together`, `ahead` is null, and the figures are from when the later job arrived.
 - `a` and `b`: each job, with the group that stood for it at that level, and that group's shares and faded minutes at the time `as_of`.
-- `started_out_of_turn`: whether the scheduler started the other job first anyway, as in backfilling.
+- `started_out_of_turn`: whether the scheduler reported that it started the other job first anyway, as in backfilling.
 
 ## What's proved
 
@@ -104,9 +104,9 @@ Those four rely on src/access.stet to identify the caller, and to have no way to
 ## What's only tested
 
 - Loading and saving rows, including a group's earlier versions, and the routes' passing them to the proved functions. Random histories are compared with a plain model: each queue, the totals, and each comparison's winner, reason, level and figures, even after its jobs have left the queue.
-- The words of each `explanation`, `started_out_of_turn`, the time that's picked for jobs that never waited together, showing faded use as minutes, and the queue's `limit`.
+- The words of each `explanation` and that its figures bear it out, `started_out_of_turn`, the time that's picked for jobs that never waited together, showing faded use as minutes, and the queue's `limit`.
 - How a job goes from one state to another.
 - Signing in, who may report jobs and manage accounts, and that a change which is allowed is accepted.
-- That writes take turns. A job is charged once despite repeats, races, crashes and lost replies, and with two copies running. A head who is being replaced changes shares before that, or not at all.
+- That writes take turns. A job is charged once despite repeats, races, crashes and lost replies, and with two copies running. A head who is being replaced changes shares before that, or not at all, and likewise for a write whose token is being replaced.
 - That time stands still if the clock is set back.
-- Size. On four cores, with 20,000 groups, a queue of 200,000 jobs took 0.6 s and one of a million 2.5 s. Finishing a faculty's job took about 12 ms, and one 10,000 levels down 4 to 5 s. Writes take turns, so others wait for that.
+- Size. On four cores, with 20,000 groups, a queue of 200,000 jobs took 0.6 s and one of a million 2.5 s. Finishing a faculty's job took about 12 ms, and one 10,000 levels down 4 to 5 s. Writes take turns, so others wait for that. Reading a line of groups takes a few rows a level. slow/long_queue.sh, which is run by hand, tries two million jobs with the longest ids, which takes about 1 GB.

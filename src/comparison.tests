@@ -131,6 +131,15 @@ test "it says when the scheduler didn't follow the queue" {
   })
 }
 
+test "a job whose start was never reported isn't said to have started out of turn" {
+  with_server(() => {
+    for id in ["first", "short"] { submit(id, cluster) }
+    finish("short", cluster, 1)
+    expect verdict("first", "short") == "first submitted_first 1 Cluster"
+    expect ask("first", "short").json_at("started_out_of_turn") == "false"
+  })
+}
+
 test "neither of two jobs is ahead if they never waited together" {
   with_server(() => {
     submit("early", add_group(cluster, "Science"))

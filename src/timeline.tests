@@ -28,3 +28,15 @@ test "if the clock is set back, time stands still at the last write until it cat
     expect post_job("later", arts).is_time_near("arrived_at", 0s)
   })
 }
+
+test "after a write while the clock was a year ahead, jobs are recorded but weigh nothing" {
+  with_server(() => {
+    move_clock(one_week * 52)
+    submit("waiting", cluster)
+    move_clock(-one_week * 52)
+
+    expect post_finish("1", cluster, 1_000_000, Clock.now()).status() == 200
+    shown = admin().get("/groups/{cluster}")
+    expect shown.int_at("processor_minutes") == 1_000_000 and shown.json_at("faded_minutes") == "0"
+  })
+}

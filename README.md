@@ -109,4 +109,4 @@ Those four rely on src/access.stet to identify the caller, and to have no way to
 - Signing in, who may report jobs and manage accounts, and that a change which is allowed is accepted.
 - That writes take turns. A job is charged once despite repeats, races, crashes and lost replies, and with two copies running. A head who is being replaced changes shares before that, or not at all, and likewise for a write whose token is being replaced.
 - That time stands still if the clock is set back.
-- Size. On four cores, with 20,000 groups, a queue of 200,000 jobs took 0.6 s and one of a million 2.5 s. Finishing a faculty's job took about 12 ms, and one 10,000 levels down 4 to 5 s. Writes take turns, so others wait for that. Reading a line of groups takes a few rows a level. slow/long_queue.sh, which is run by hand, tries two million jobs with the longest ids, which takes about 1 GB.
+- Size. On four cores, with 20,000 groups, a queue of 200,000 jobs took 0.6 s and one of a million 2.5 s. Finishing a faculty's job took about 12 ms, and one 10,000 levels down 4 to 5 s. Writes take turns, so others wait for that. Reading a line of groups takes a few rows a level. slow/long_queue.sh, which is run by hand, tries two million jobs with the longest ids, in about 1 GB of memory.

@@ -124,7 +124,7 @@ pub type Jobs {}
 
 Jobs is tables.Shared {
   name = "job"
-  fixed = ["group_id"]
+  fixed = ["group_id", "processors", "time_limit_minutes"]
 }
 
 pub fn jobs() -> sql.Rows<Jobs> { Jobs.rows().read_only() }

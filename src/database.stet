@@ -134,5 +134,14 @@ pub Migrations is db.Schema {
         """,
     ),
     db_rules.on_delete("charged_job_is_kept", "job", "old.minutes is null"),
+    db.step(
+      "add_job_figures",
+      """
+        alter table job
+          add processors bigint check (processors > 0),
+          add time_limit_minutes bigint check (time_limit_minutes > 0),
+          add constraint both_figures check ((processors is null) = (time_limit_minutes is null))
+        """,
+    ),
   ]
 }

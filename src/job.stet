@@ -18,6 +18,18 @@ fn is_job_id(text: Str) -> Bool {
     and text.bytes.all(c => c.is_letter() or c.is_digit() or c is '_' | '-' | '.' | ':')
 }
 
+// That's a million processors for a week.
+pub const max_minutes = 10_000_000_000
+
+pub type Figure = Int where 1 <= it <= max_minutes
+
+// What a job asked for when it was submitted.
+pub data Figures is Json, Row { processors: Figure? = none, time_limit_minutes: Figure? = none }
+  where (processors is none) == (time_limit_minutes is none),
+    "must have both processors and time_limit_minutes, or neither",
+    i128(processors else 0) * (time_limit_minutes else 0) <= max_minutes,
+    "processors times time_limit_minutes must be 10000000000 at most"
+
 pub type State = waiting | running | canceled | finished
 pub State is Json
 pub State is Row
@@ -26,6 +38,7 @@ pub data Job is Row {
   id: Text,
   group_id: Int,
   state: State,
+  figures: Figures,
 
   // The turn in which the service first heard of it, and the one in which it stopped waiting.
   arrived_revision: Int,
@@ -48,8 +61,15 @@ pub spec fn Job.left_just_after(self, instant: Instant) -> Bool {
   @left_revision is some(left) and left == instant.revision + 1 and @left_at == instant.at
 }
 
-pub fn Job.new(id: JobId, group_id: Int, turn: Turn) -> Job {
-  Job { id, group_id, state: :waiting, arrived_revision: turn.revision, arrived_at: turn.at }
+pub fn Job.new(id: JobId, group_id: Int, figures: Figures, turn: Turn) -> Job {
+  Job {
+    id,
+    group_id,
+    state: :waiting,
+    figures,
+    arrived_revision: turn.revision,
+    arrived_at: turn.at,
+  }
 }
 
 pub fn Job.started(self, turn: Turn) -> Job {
@@ -95,6 +115,8 @@ pub data JobView {
   id: Text,
   group_id: Int,
   state: State,
+  processors: Int?,
+  time_limit_minutes: Int?,
   arrived_at: Moment,
   started_at: Moment?,
   finished_at: Moment?,
@@ -111,6 +133,8 @@ pub fn Job.view(self) -> JobView {
     id: @id,
     group_id: @group_id,
     state: @state,
+    processors: @figures.processors,
+    time_limit_minutes: @figures.time_limit_minutes,
     arrived_at: @arrived_at,
     started_at: @started_at,
     finished_at: @finished_at,

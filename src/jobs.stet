@@ -1,12 +1,13 @@
 // The routes by which the scheduler reports its jobs.
 import error
+import format
 import json { Json }
 import server/db { Tx }
 import server/http { Created, SignedIn }
 import server/verbs { Verbs }
 import ./access { Caller, Scheduler }
 import ./group
-import ./job { Job, JobId, JobView }
+import ./job { Figures, Job, JobId, JobView }
 import ./timeline { Turn }
 import ./usage { Charge, TooManyMinutes }
 
@@ -21,20 +22,35 @@ pub fn add_routes(edit router: http.Router<Caller>) {
 
 fn show_job(_: SignedIn<Caller>, edit tx: Tx, id: JobId) -> JobView { job.find(edit tx, id).view() }
 
-data Submission is Json { id: JobId, group_id: Int }
+data Submission is Json { id: JobId, group_id: Int, figures: format.Flat<Figures> }
 
 fn submit_job(scheduler: Scheduler, edit tx: Tx, sent: Submission) -> Created<JobView> {
   turn = access.begin_write(edit tx, scheduler.caller)
-  Created(find_or_add(scheduler, edit tx, turn, sent.id, sent.group_id).view())
+  figures = sent.figures.value
+  known = find_or_add(scheduler, edit tx, turn, sent.id, sent.group_id, figures)
+
+  // A finish gives no figures, and may have overtaken the submission.
+  if known.state != :finished and known.figures != figures {
+    fail error.conflict("That job was submitted with other figures.", code: "other_figures")
+  }
+
+  Created(known.view())
 }
 
-fn find_or_add(scheduler: Scheduler, edit tx: Tx, turn: Turn, id: JobId, group_id: Int) -> Job {
+fn find_or_add(
+  scheduler: Scheduler,
+  edit tx: Tx,
+  turn: Turn,
+  id: JobId,
+  group_id: Int,
+  figures: Figures,
+) -> Job {
   if tx.find<Job>(access.jobs(), id) is some(known) {
     if known.group_id == group_id { return known }
     fail error.conflict("That job belongs to another group.", code: "other_group")
   }
 
-  new = Job(id, group.find(edit tx, group_id).id, turn)
+  new = Job(id, group.find(edit tx, group_id).id, figures, turn)
   tx.insert(access.jobs_to_change(scheduler, turn), new)
   new
 }
@@ -55,8 +71,8 @@ fn cancel_job(scheduler: Scheduler, edit tx: Tx, id: JobId) -> JobView {
   canceled.view()
 }
 
-// That's a million processors for a week. A charge is final, so a wild figure is better refused.
-type JobMinutes = Int where 0 <= it <= 10_000_000_000
+// A charge is final, so a wild figure is better refused.
+type JobMinutes = Int where 0 <= it <= job.max_minutes
 
 data Finish is Json { group_id: Int, processor_minutes: JobMinutes, finished_at: Moment }
 
@@ -85,7 +101,7 @@ fn Finish.charge(self, now: Moment) -> Charge {
 fn finish_job(scheduler: Scheduler, edit tx: Tx, id: JobId, sent: Finish) -> JobView {
   turn = access.begin_write(edit tx, scheduler.caller)
   charge = sent.charge(turn.at)
-  known = find_or_add(scheduler, edit tx, turn, id, sent.group_id)
+  known = find_or_add(scheduler, edit tx, turn, id, sent.group_id, Figures {})
   if known.state == :finished {
     if known.minutes == sent.processor_minutes and known.finished_at == sent.finished_at {
       return known.view()

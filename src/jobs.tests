@@ -39,6 +39,62 @@ test "a job needs an id that fits in a path, and has one group" {
   })
 }
 
+test "a job has both figures or neither, from 1 up to a product of 10^10" {
+  with_server(() => {
+    for fields in [
+      `"processors":10`,
+      `"time_limit_minutes":10`,
+      `"processors":10,"time_limit_minutes":null`,
+      `"processors":1.5,"time_limit_minutes":10`,
+      `"processors":"10","time_limit_minutes":10`,
+      `"procesors":10,"time_limit":10`,
+    ] {
+      expect admin().post("/jobs", `{"id":"a","group_id":1,` + fields + "}").status() == 400
+    }
+
+    most = 10_000_000_000
+    for figures in [(0, 10), (10, 0), (-1, -1), (100_000, 100_001), (most, most), (most + 1, 1)] {
+      expect post_job("a", cluster, figures).status() == 400
+    }
+
+    for at, figures in [(1, 1), (100_000, 100_000), (most, 1), (1, most)] {
+      submit("job{at}", cluster, figures)
+      shown = admin().get("/jobs/job{at}")
+      expect (shown.int_at("processors"), shown.int_at("time_limit_minutes")) == figures
+    }
+
+    bare = post_job("a", cluster)
+    expect bare.json_at("processors") == "null" and bare.json_at("time_limit_minutes") == "null"
+    with_nulls = `{"id":"a","group_id":1,"processors":null,"time_limit_minutes":null}`
+    expect admin().post("/jobs", with_nulls).body == bare.body
+  })
+}
+
+test "a job can't be submitted again with other figures until it has finished" {
+  with_server(() => {
+    for id in ["waiting", "running", "canceled"] { submit(id, cluster, (10, 100)) }
+    _ = admin().post("/jobs/running/start", "")
+    _ = admin().post("/jobs/canceled/cancel", "")
+    for id in ["waiting", "running", "canceled"] {
+      submit(id, cluster, (10, 100))
+      for other in [some((1, 1)), some((100, 10)), none] {
+        reply = post_job(id, cluster, other)
+        expect reply.status() == 409 and reply.text_at("code") == "other_figures"
+      }
+
+      finish(id, cluster, 5)
+      expect post_job(id, cluster, (1, 1)).int_at("processors") == 10
+    }
+
+    submit("bare", cluster)
+    expect post_job("bare", cluster, (1, 1)).status() == 409
+
+    finish("overtaken", cluster, 5)
+    late = post_job("overtaken", cluster, (10, 100))
+    expect late.status() == 201 and late.json_at("processors") == "null"
+  })
+}
+
 test "the scheduler reports jobs, and not even their group's head may" {
   with_server(() => {
     (ann, slurm) = (add_person("ann"), add_person("slurm", "scheduler"))

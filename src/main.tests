@@ -94,7 +94,7 @@ fn set_up_head(name: Str) -> Customer {
   faculty = add_group(cluster, name, 5, head_id: head.id)
   _ = scene.post_group(head.client, faculty, "{name}'s lab", 1)
   _ = head.client.patch("/groups/{faculty}", `{"own_shares":2}`)
-  for job in ["a", "b"] { submit("{name}-{job}", faculty) }
+  for job in ["a", "b"] { submit("{name}-{job}", faculty, (2, 30)) }
   _ = head.client.get("/jobs/{name}-a")
   _ = head.client.get("/comparison?a={name}-a&b={name}-b")
   Customer {

@@ -52,11 +52,19 @@ pub fn add_group(parent_id: Int, name: Str, shares: Int = 1, head_id: Int? = non
   post_group(admin(), parent_id, name, shares, head_id).int_at("id")
 }
 
-pub fn post_job(id: Str, group_id: Int) -> Reply {
-  admin().post("/jobs", json.object().put("id", id).put("group_id", group_id).finish())
+// The figures are its processors and its time limit.
+pub fn post_job(id: Str, group_id: Int, figures: (Int, Int)? = none) -> Reply {
+  var body = json.object().put("id", id).put("group_id", group_id)
+  if figures is some((processors, limit)) {
+    body = body.put("processors", processors).put("time_limit_minutes", limit)
+  }
+
+  admin().post("/jobs", body.finish())
 }
 
-pub fn submit(id: Str, group_id: Int) { expect post_job(id, group_id).status() == 201 }
+pub fn submit(id: Str, group_id: Int, figures: (Int, Int)? = none) {
+  expect post_job(id, group_id, figures).status() == 201
+}
 
 pub fn post_finish(id: Str, group_id: Int, minutes: Int, at: Moment) -> Reply {
   body = json.object().put("group_id", group_id).put("processor_minutes", minutes)

@@ -197,6 +197,8 @@ fn branch_with(ticks: usage.Ticks, shares: standing.Shares) -> Branch {
     own_minutes: 0,
     own_ticks: 0,
     own_week: 0,
+    held_minutes: 0,
+    own_held_minutes: 0,
   }
 
   Branch {

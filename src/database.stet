@@ -143,5 +143,18 @@ pub Migrations is db.Schema {
           add constraint both_figures check ((processors is null) = (time_limit_minutes is null))
         """,
     ),
+
+    // An older build would finish a job and leave its hold, so it must not start.
+    db.step(
+      "add_holds",
+      """
+        alter table share_group
+          add held_minutes bigint not null default 0,
+          add own_held_minutes bigint not null default 0;
+        alter table group_version
+          add held_minutes bigint not null default 0,
+          add own_held_minutes bigint not null default 0
+        """,
+    ).block_rollback(),
   ]
 }

@@ -5,7 +5,7 @@ import server/db { Tx }
 import ./access
 import ./standing { Shares, Standing }
 import ./timeline { Turn }
-import ./usage { Charge, Minutes, Ticks, Usage, Week }
+import ./usage { Charge, Held, Minutes, Ticks, Usage, Week }
 
 pub type Name = Text where 1 <= it.char_count() <= 100 and not it.is_blank()
 
@@ -22,6 +22,9 @@ pub data Group is Row {
   own_minutes: Minutes,
   own_ticks: Ticks,
   own_week: Week,
+
+  held_minutes: Held,      // What the running jobs in and beneath it hold.
+  own_held_minutes: Held,  // What just its own hold.
 } where own_ticks <= own_minutes * usage.ticks_per_minute
 
 pub fn Group.own(self) -> Usage {
@@ -97,6 +100,25 @@ pub proof fn subgroups_hide_no_use(
   require has_room(one, charge), has_room(other, charge)
   require week >= max(one[at].total.week, charge.week)
   claim charged(one, charge)[at].standing(week) == charged(other, charge)[at].standing(week)
+}
+
+pub data TooMuchHeld {}
+
+// Returns a lineage as it is once a job of its last group holds `change` more minutes, or fewer.
+pub fn holding(line: [Group], change: Int) -> List<Group> {
+  if line.any(was => was.held_minutes + change > usage.max_held) { fail TooMuchHeld {} }
+
+  var after = List<Group>()
+  for at, was in line {
+    own_change = if at == line.size - 1 { change } else { 0 }
+    after.push(Group {
+      ..was,
+      held_minutes: was.held_minutes + change,
+      own_held_minutes: was.own_held_minutes + own_change,
+    })
+  }
+
+  after
 }
 
 // Returns the groups from the root down to this one, or fails with 404.

@@ -31,6 +31,7 @@ data GroupView {
   processor_minutes: Int,
   own_processor_minutes: Int,
   faded_minutes: F64,
+  held_minutes: Int,
 }
 
 GroupView is Json { writes_null = true }
@@ -46,6 +47,7 @@ fn view(shown: Group, week: Week) -> GroupView {
     processor_minutes: shown.total.minutes,
     own_processor_minutes: shown.own_minutes,
     faded_minutes: usage.in_minutes(shown.total.ticks_in(week)),
+    held_minutes: shown.held_minutes,
   }
 }
 

@@ -6,7 +6,7 @@ import server/db { Tx }
 import server/row_ids
 import ./access
 import ./timeline { Instant, Turn }
-import ./usage { Minutes }
+import ./usage { Held, Minutes }
 
 // The scheduler's own id. It has to go in a path as it is, so it can't be "." or "..".
 pub type JobId = Text
@@ -70,6 +70,11 @@ pub fn Job.new(id: JobId, group_id: Int, figures: Figures, turn: Turn) -> Job {
     arrived_revision: turn.revision,
     arrived_at: turn.at,
   }
+}
+
+pub fn Job.held_minutes(self) -> Held {
+  if @state != :running { return 0 }
+  (@figures.processors else 0) * (@figures.time_limit_minutes else 0)
 }
 
 pub fn Job.started(self, turn: Turn) -> Job {

@@ -6,7 +6,7 @@ import server/db { Tx }
 import server/http { Created, SignedIn }
 import server/verbs { Verbs }
 import ./access { Caller, Scheduler }
-import ./group
+import ./group { TooMuchHeld }
 import ./job { Figures, Job, JobId, JobView }
 import ./timeline { Turn }
 import ./usage { Charge, TooManyMinutes }
@@ -59,7 +59,7 @@ fn start_job(scheduler: Scheduler, edit tx: Tx, id: JobId) -> JobView {
   turn = access.begin_write(edit tx, scheduler.caller)
   known = job.find(edit tx, id)
   started = known.started(turn)
-  tx.save(access.jobs_to_change(scheduler, turn), known, started)
+  save_change(scheduler, edit tx, turn, known, started)
   started.view()
 }
 
@@ -67,7 +67,7 @@ fn cancel_job(scheduler: Scheduler, edit tx: Tx, id: JobId) -> JobView {
   turn = access.begin_write(edit tx, scheduler.caller)
   known = job.find(edit tx, id)
   canceled = known.canceled(turn)
-  tx.save(access.jobs_to_change(scheduler, turn), known, canceled)
+  save_change(scheduler, edit tx, turn, known, canceled)
   canceled.view()
 }
 
@@ -111,16 +111,33 @@ fn finish_job(scheduler: Scheduler, edit tx: Tx, id: JobId, sent: Finish) -> Job
   }
 
   finished = known.finished(charge.minutes, sent.finished_at, turn)
-  tx.save(access.jobs_to_change(scheduler, turn), known, finished)
-  charge_lineage(edit tx, turn, finished.group_id, charge)
+  save_change(scheduler, edit tx, turn, known, finished, charge)
   finished.view()
 }
 
-fn charge_lineage(edit tx: Tx, turn: Turn, group_id: Int, charge: Charge) {
-  lineage = group.lineage(edit tx, group_id)
-  charged = group.charged(lineage, charge) catch TooManyMinutes(_) {
-    fail error.conflict("The cluster's total would be too large.", code: "too_many_minutes")
+// Every change to a job goes through here, so that the groups above it keep in step with it.
+fn save_change(
+  scheduler: Scheduler,
+  edit tx: Tx,
+  turn: Turn,
+  known: Job,
+  changed: Job,
+  charge: Charge? = none,
+) {
+  tx.save(access.jobs_to_change(scheduler, turn), known, changed)
+  hold_change = changed.held_minutes() - known.held_minutes()
+  if hold_change == 0 and charge is none { return }
+
+  lineage = group.lineage(edit tx, known.group_id)
+  var updated = group.holding(lineage, hold_change) catch TooMuchHeld(_) {
+    fail error.conflict("The cluster would hold too many minutes.", code: "too_much_held")
   }
 
-  for at, was in lineage { group.save(edit tx, turn, was, charged[at]) }
+  if charge is some(used) {
+    updated = group.charged(updated, used) catch TooManyMinutes(_) {
+      fail error.conflict("The cluster's total would be too large.", code: "too_many_minutes")
+    }
+  }
+
+  for at, was in lineage { group.save(edit tx, turn, was, updated[at]) }
 }

@@ -3,8 +3,8 @@ import tasks
 import time
 import server/scenarios { wait }
 import ./scene {
-  add_group, add_person, admin, cluster, finish, one_week, post_finish, post_job, submit,
-  with_server,
+  add_group, add_person, admin, cluster, finish, held_by, one_week, post_finish, post_job, launch,
+  submit, with_server,
 }
 
 with scenarios
@@ -204,5 +204,67 @@ test "whatever fails, a job that's posted again is charged once" {
     _ = simulate(() => post_finish("a", lab, 100, now))
     expect post_finish("a", lab, 100, now).status() == 200
     expect minutes_of([cluster, lab]) == [100, 100]
+  })
+}
+
+// ## Holds
+
+test "only a running job holds minutes, in its group and each one above it" {
+  with_server(() => {
+    (science, arts) = (add_group(cluster, "Science"), add_group(cluster, "Arts"))
+    physics = add_group(science, "Physics")
+    groups = [cluster, science, physics, arts]
+    for id in ["p", "canceled", "unstarted"] { submit(id, physics, (10, 100)) }
+    submit("s", science, (2, 3))
+    submit("bare", arts)
+    expect held_by(groups) == [0, 0, 0, 0]
+
+    for id in ["p", "p", "s", "bare"] { launch(id) }
+    _ = admin().post("/jobs/canceled/cancel", "")
+    finish("unstarted", physics, 0)
+    expect held_by(groups) == [1006, 1006, 1000, 0] and minutes_of(groups) == [0, 0, 0, 0]
+
+    // Neither a second finish nor a late start changes anything.
+    now = Clock.now()
+    for _ in 0..2 { expect post_finish("p", physics, 300, now).status() == 200 }
+    launch("p")
+    expect held_by(groups) == [6, 6, 0, 0] and minutes_of(groups) == [300, 300, 300, 0]
+  })
+}
+
+test "a hold neither fades nor lapses, and the job may use more than it held" {
+  with_server(() => {
+    science = add_group(cluster, "Science", 60)
+    finish("done", science, 600)
+    submit("s1", science, (10, 100))
+    launch("s1")
+    scene.restart_after(one_week)
+    expect admin().get("/groups/{science}").json_at("faded_minutes") == "300"
+    expect held_by([science]) == [1000]
+
+    finish("s1", science, 5000)
+    expect admin().get("/groups/{science}").json_at("faded_minutes") == "5300"
+    expect minutes_of([science]) == [5600] and held_by([science]) == [0]
+  })
+}
+
+test "a start that would take the cluster's holds past 10^13 leaves its job waiting" {
+  set_time_limit(5m)
+  with_server(() => {
+    for n in 0..1000 {
+      submit("large{n}", cluster, (100_000, 100_000))
+      launch("large{n}")
+    }
+
+    lab = add_group(cluster, "Lab")
+    submit("small", lab, (1, 1))
+    submit("bare", lab)
+    refused = admin().post("/jobs/small/start", "")
+    expect refused.status() == 409 and refused.text_at("code") == "too_much_held"
+    for id in ["bare", "large0"] { launch(id) }
+    expect scene.queue_order() == "small" and held_by([cluster, lab]) == [10.pow(13), 0]
+
+    finish("large0", cluster, 1)
+    launch("small")
   })
 }

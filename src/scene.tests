@@ -66,6 +66,12 @@ pub fn submit(id: Str, group_id: Int, figures: (Int, Int)? = none) {
   expect post_job(id, group_id, figures).status() == 201
 }
 
+pub fn launch(id: Str) { expect admin().post("/jobs/{id}/start", "").status() == 200 }
+
+pub fn held_by(groups: [Int]) -> List<Int> {
+  groups.map(id => admin().get("/groups/{id}").int_at("held_minutes"))
+}
+
 pub fn post_finish(id: Str, group_id: Int, minutes: Int, at: Moment) -> Reply {
   body = json.object().put("group_id", group_id).put("processor_minutes", minutes)
   admin().post("/jobs/{id}/finish", body.put("finished_at", at).finish())

@@ -6,6 +6,11 @@ pub const max_minutes = 100_000_000_000_000
 
 pub type Minutes = Int where 0 <= it <= max_minutes
 
+// A running job holds the minutes that it asked for. They never fade.
+pub const max_held = 10_000_000_000_000
+
+pub type Held = Int where 0 <= it <= max_held
+
 // Faded use is counted in ticks of about a millisecond, so that it's compared as whole numbers.
 pub const ticks_per_minute = 65_536
 

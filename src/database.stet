@@ -156,5 +156,28 @@ pub Migrations is db.Schema {
           add own_held_minutes bigint not null default 0
         """,
     ).block_rollback(),
+    db_rules.always(
+      "holds_add_up",
+      "share_group",
+      """
+        held_minutes = own_held_minutes + (
+          select coalesce(sum(child.held_minutes), 0) from share_group child
+          where child.parent_id = share_group.id)
+        """,
+    ),
+    // This compares one turn's changes, or each submission would sum its group's running jobs.
+    db_rules.on_update(
+      "holds_follow_jobs",
+      "job",
+      """
+        coalesce(new.processors * new.time_limit_minutes, 0) * (new.state = 'running')::int
+          - coalesce(old.processors * old.time_limit_minutes, 0) * (old.state = 'running')::int
+        = (
+          select coalesce(sum(share_group.own_held_minutes - was.own_held_minutes), 0)
+          from share_group join group_version was on was.id = share_group.id
+          where share_group.id = new.group_id
+            and was.replaced_revision = (select revision from timeline))
+        """,
+    ),
   ]
 }

@@ -46,3 +46,21 @@ test "the database refuses a write that would put a total wrong" {
       .contains("group_starts_unused")
   })
 }
+
+test "the database refuses a write that would put a hold wrong" {
+  with_server(() => {
+    lab = add_group(cluster, "Lab")
+    for id in ["running", "next"] { submit(id, lab, (10, 100)) }
+    scene.launch("running")
+    submit("last", lab)
+
+    expect refusal("update share_group set held_minutes = 0 where id = 1").contains("holds_add_up")
+    expect refusal("update job set state = 'canceled' where id = 'running'")
+      .contains("holds_follow_jobs")
+    expect refusal("update job set processors = 1 where id = 'running'")
+      .contains("holds_follow_jobs")
+    expect refusal(
+      "update job set state = 'running', left_revision = 9, left_at = now() where id = 'next'"
+    ).contains("holds_follow_jobs")
+  })
+}

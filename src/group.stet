@@ -34,11 +34,11 @@ pub fn Group.own(self) -> Usage {
 }
 
 pub fn Group.standing(self, week: Week) -> Standing {
-  Standing { ticks: @total.ticks_in(week), shares: @shares }
+  Standing { ticks: @total.ticks_in(week), held_minutes: @held_minutes, shares: @shares }
 }
 
 pub fn Group.own_standing(self, week: Week) -> Standing {
-  Standing { ticks: @own().ticks_in(week), shares: @own_shares }
+  Standing { ticks: @own().ticks_in(week), held_minutes: @own_held_minutes, shares: @own_shares }
 }
 
 pub spec fn Group.use(self) -> (Usage, Int, Int, Int) {

@@ -14,7 +14,7 @@ with Keys, keys.KeyChecks = scene.secrets()
 fn take_step(edit plain: Model, edit rng: random.Rng, id: Text) {
   (group, week) = (rng.below(plain.groups.size), plain.week)
   (group_id, shares) = (cluster + group, 1 + rng.below(3))
-  match rng.below(10) {
+  match rng.below(14) {
     0..=1 => {
       _ = add_group(group_id, id, shares)
       plain.groups.push(model.Group { parent: group, shares })
@@ -43,9 +43,20 @@ fn take_step(edit plain: Model, edit rng: random.Rng, id: Text) {
         plain.finished.push(model.Finished { group: job.group, minutes: 6, week })
       }
     }
+    7..=8 if not plain.waiting.is_empty() => {
+      job = plain.waiting.remove(rng.below(plain.waiting.size))
+      scene.launch(job.id)
+      plain.running.push(job)
+    }
+    9 if not plain.running.is_empty() => {
+      job = plain.running.remove(rng.below(plain.running.size))
+      scene.finish(job.id, cluster + job.group, 2)
+      plain.finished.push(model.Finished { group: job.group, minutes: 2, week })
+    }
     else => {
-      submit(id, group_id)
-      plain.waiting.push(model.Job { id, group })
+      (processors, limit) = (rng.below(4), 1 + rng.below(2))
+      submit(id, group_id, if processors == 0 { none } else { some((processors, limit)) })
+      plain.waiting.push(model.Job { id, group, asked_minutes: processors * limit })
     }
   }
 }
@@ -65,8 +76,8 @@ test "queues, totals and explanations agree with a plain model over several week
   with_server(() => {
     var plain = Model {}, rng = random.new(u64(seed))
     var last_verdicts = Map<(Text, Text), Verdict>()
-    for step in 1..=70 {
-      if step % 20 == 0 {
+    for step in 1..=100 {
+      if step % 28 == 0 {
         scene.restart_after(one_week)
         plain.week += 1
         note_verdicts(edit last_verdicts, plain)
@@ -80,6 +91,7 @@ test "queues, totals and explanations agree with a plain model over several week
     for group in 0..plain.groups.size {
       recorded = admin().get("/groups/{cluster + group}").int_at("processor_minutes")
       expect recorded == plain.minutes_beneath(group)
+      expect scene.held_by([cluster + group]) == [plain.held_beneath(group)]
     }
 
     for (older, newer), verdict in last_verdicts {

@@ -1,15 +1,16 @@
 // A slow, plain version of the service, which shares no code with it. It keeps no totals, and works
-// everything out from the list of finished jobs, with no rounding.
+// everything out from the lists of jobs, with no rounding.
 import json { Json }
 
 // Groups are known by their positions, and the root is 0.
 pub data Group { parent: Int?, shares: Int, own_shares: Int = 1 }
-pub data Job { id: Text, group: Int }
+pub data Job { id: Text, group: Int, asked_minutes: Int }
 pub data Finished { group: Int, minutes: Int, week: Int }
 
 pub data Model {
   groups: List<Group> = [Group { parent: none, shares: 1 }],
   waiting: List<Job> = [],
+  running: List<Job> = [],
   finished: List<Finished> = [],
   week: Int = 2,  // A job may be posted two weeks late.
 }
@@ -23,8 +24,13 @@ pub fn Model.minutes_beneath(self, group: Int) -> Int {
   @finished.filter(job => @path(job.group).has(group)).sum(job => job.minutes)
 }
 
-// `used` doubles with each later week, which comes to the same as halving the earlier ones.
-data Sibling { used: Int, shares: Int, group: Int, is_own: Bool }
+pub fn Model.held_beneath(self, group: Int) -> Int {
+  @running.filter(job => @path(job.group).has(group)).sum(job => job.asked_minutes)
+}
+
+// `used` doubles with each later week, which comes to the same as halving the earlier ones. It
+// includes `held`, at this week's weight.
+data Sibling { used: Int, held: Int, shares: Int, group: Int, is_own: Bool }
 
 // Past the end of a path, the sibling is its last group's own jobs.
 fn Model.sibling(self, path: [Int], depth: Int) -> Sibling {
@@ -32,8 +38,11 @@ fn Model.sibling(self, path: [Int], depth: Int) -> Sibling {
   group = path[if is_own { depth - 1 } else { depth }]
   jobs =
     @finished.filter(job => if is_own { job.group == group } else { @path(job.group).has(group) })
+  own_held = @running.filter(job => job.group == group).sum(job => job.asked_minutes)
+  held = if is_own { own_held } else { @held_beneath(group) }
   Sibling {
-    used: jobs.sum(job => job.minutes * 2.pow(job.week)),
+    used: jobs.sum(job => job.minutes * 2.pow(job.week)) + held * 2.pow(@week),
+    held,
     shares: if is_own { @groups[group].own_shares } else { @groups[group].shares },
     group,
     is_own,
@@ -50,7 +59,7 @@ fn Model.side(self, sibling: Sibling) -> Side {
     group_id: sibling.group + 1,
     own_jobs_only: sibling.is_own,
     shares: sibling.shares,
-    faded_minutes: F64(sibling.used) / F64(2.pow(@week)),
+    faded_minutes: F64(sibling.used) / F64(2.pow(@week)) - F64(sibling.held),
   }
 }
 

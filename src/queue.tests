@@ -1,6 +1,8 @@
 import keys
 import server/scenarios
-import ./scene { add_group, admin, cluster, finish, one_week, queue_order, submit, with_server }
+import ./scene {
+  add_group, admin, cluster, finish, held_by, launch, one_week, queue_order, submit, with_server,
+}
 
 with scenarios
 with Keys, keys.KeyChecks = scene.secrets()
@@ -75,5 +77,68 @@ test "a group's own jobs compete with its subgroups by own_shares" {
     expect queue_order() == "project own"
     _ = admin().patch("/groups/{lab}", `{"own_shares":3}`)
     expect queue_order() == "own project"
+  })
+}
+
+test "a scheduler that reads the queue after each start fills the cluster by shares" {
+  set_time_limit(5m)
+  with_server(() => {
+    (science, arts) = (add_group(cluster, "Science", 60), add_group(cluster, "Arts", 40))
+    for (letter, faculty) in [("s", science), ("a", arts)] {
+      for n in 1..=100 { submit("{letter}{n}", faculty, (10, 100)) }
+    }
+
+    var started = List<Text>()
+    for _ in 0..100 {
+      first = admin().get("/queue?limit=1").text_at("jobs.0.id")
+      launch(first)
+      started.push(first)
+    }
+
+    groups = [science, arts, cluster]
+    expect started[..5].join(" ") == "s1 a1 s2 a2 s3"
+    expect held_by(groups) == [60_000, 40_000, 100_000]
+    for id in groups {
+      expect admin().get("/groups/{id}").int_at("processor_minutes") == 0
+    }
+  })
+}
+
+test "a job counts by its hold while it runs, and by its real minutes afterwards" {
+  with_server(() => {
+    science = scene.add_close_faculties()
+    expect queue_order() == "s1 s2 a1"
+    launch("s1")
+    expect queue_order() == "a1 s2"
+    finish("s1", science, 300)
+    expect queue_order() == "s2 a1" and held_by([science]) == [0]
+    expect admin().get("/groups/{science}").int_at("processor_minutes") == 900
+  })
+}
+
+test "a group's own jobs count just their own holds against its subgroups" {
+  with_server(() => {
+    lab = add_group(cluster, "Lab")
+    project = add_group(lab, "Project")
+    submit("l1", lab, (2, 50))
+    submit("l2", lab)
+    submit("p1", project, (1, 60))
+    submit("p2", project)
+    expect queue_order() == "l1 l2 p1 p2"
+    launch("l1")
+    expect queue_order() == "p1 p2 l2"
+    launch("p1")
+    expect queue_order() == "p2 l2" and held_by([lab, project]) == [160, 60]
+  })
+}
+
+test "running a job in a fresh subgroup doesn't hide its hold" {
+  with_server(() => {
+    (science, arts) = (add_group(cluster, "Science"), add_group(cluster, "Arts"))
+    submit("hidden", add_group(add_group(science, "Fresh"), "Fresher", 1_000_000_000), (1, 1))
+    launch("hidden")
+    submit("s", add_group(science, "Freshest", 1_000_000_000))
+    submit("a", arts)
+    expect queue_order() == "a s"
   })
 }

@@ -81,6 +81,17 @@ pub fn finish(id: Str, group_id: Int, minutes: Int) {
   expect post_finish(id, group_id, minutes, Clock.now()).status() == 200
 }
 
+// Science is ahead until s1 starts. Returns its id.
+pub fn add_close_faculties() -> Int {
+  (science, arts) = (add_group(cluster, "Science", 60), add_group(cluster, "Arts", 40))
+  finish("s0", science, 600)
+  finish("a0", arts, 800)
+  submit("s1", science, (10, 100))
+  submit("s2", science)
+  submit("a1", arts)
+  science
+}
+
 pub const one_week = 168h
 
 // Time passes quickest while the server is off.

@@ -33,6 +33,7 @@ data Side {
   own_jobs_only: Bool,
   shares: Int,
   faded_minutes: F64,
+  held_minutes: Int,
 }
 
 data Comparison {
@@ -168,6 +169,7 @@ fn side_of(shown: Job, found: Separation) -> Side {
     own_jobs_only: branch.is_own_jobs,
     shares: branch.standing.shares,
     faded_minutes: usage.in_minutes(branch.standing.ticks),
+    held_minutes: branch.standing.held_minutes,
   }
 }
 
@@ -200,14 +202,19 @@ fn explain(found: Separation, reason: Reason) -> Text {
 
 // True if figures with two places wouldn't bear the reason out.
 fn rounding_misleads(ahead: Standing, behind: Standing, reason: Reason) -> Bool {
-  ours = i128(usage.in_hundredths(ahead.ticks)) * behind.shares
-  theirs = i128(usage.in_hundredths(behind.ticks)) * ahead.shares
+  ours = i128(shown_hundredths(ahead)) * behind.shares
+  theirs = i128(shown_hundredths(behind)) * ahead.shares
   if reason == :less_use_per_share { ours >= theirs } else { ours != theirs }
+}
+
+fn shown_hundredths(shown: Standing) -> Int {
+  usage.in_hundredths(shown.ticks) + shown.held_minutes * 100
 }
 
 fn describe(branch: Branch, is_exact: Bool) -> Text {
   name = if branch.is_own_jobs { "{branch.group.name}'s own jobs" } else { "{branch.group.name}" }
-  ticks = branch.standing.ticks
-  minutes = if is_exact { usage.exact_text(ticks) } else { usage.rounded_text(ticks) }
-  "{name} ({minutes} faded minutes on {branch.standing.shares.with_noun("share", "shares")})"
+  Standing { ticks, held_minutes, shares } = branch.standing
+  faded = if is_exact { usage.exact_text(ticks) } else { usage.rounded_text(ticks) }
+  held = if held_minutes > 0 { " and {held_minutes} held" } else { "" }
+  "{name} ({faded} faded{held} minutes on {shares.with_noun("share", "shares")})"
 }

@@ -1,6 +1,6 @@
 import keys
 import server/scenarios { Reply }
-import ./scene { add_group, admin, cluster, finish, submit, with_server }
+import ./scene { add_group, admin, cluster, finish, launch, submit, with_server }
 
 with scenarios
 with Keys, keys.KeyChecks = scene.secrets()
@@ -185,7 +185,48 @@ test "an explanation's figures aren't rounded so far that they say the opposite"
   })
 }
 
-fn branch_with(ticks: usage.Ticks, shares: standing.Shares) -> Branch {
+test "it gives each side's held minutes as they were then" {
+  with_server(() => {
+    science = scene.add_close_faculties()
+    launch("s1")
+    explanation =
+      "Job a1 ranked ahead of job s2 at level 1, within Cluster: Arts (800.00 faded minutes on 40 "
+        + "shares) had used less per share than Science (600.00 faded and 1000 held minutes on 60 "
+        + "shares)."
+    expect ask("a1", "s2").text_at("explanation") == explanation
+
+    // A job's own hold doesn't count against it.
+    before = ask("s1", "a1")
+    expect before.text_at("ahead") == "s1"
+    expect before.int_at("a.held_minutes") == 0 and before.int_at("b.held_minutes") == 0
+
+    launch("a1")
+    finish("s1", science, 300)
+    later = ask("a1", "s2")
+    expect later.text_at("explanation") == explanation
+    expect later.int_at("a.held_minutes") == 0 and later.int_at("b.held_minutes") == 1000
+  })
+}
+
+test "a side that holds minutes can tie with one that has used them" {
+  with_server(() => {
+    lab = add_group(cluster, "Lab")
+    finish("done", lab, 6)
+    submit("running", cluster, (2, 3))
+    launch("running")
+    submit("lab", lab)
+    submit("own", cluster)
+    expect ask("lab", "own").text_at("explanation")
+      == "Job own ranked ahead of job lab at level 1, within Cluster: Cluster's own jobs (0.00 "
+        + "faded and 6 held minutes on 1 share) and Lab (6.00 faded minutes on 1 share) had used "
+        + "the same for their shares, and between equal shares a tie goes to the older."
+  })
+}
+
+// Up to `most_held` minutes of its load are held, and the rest is faded use.
+fn branch_with(load: usage.Ticks, shares: standing.Shares, most_held: usage.Held = 0) -> Branch {
+  held_minutes = min(most_held, load / usage.ticks_per_minute)
+  ticks = load - held_minutes * usage.ticks_per_minute
   lab = Group {
     id: 2,
     parent_id: 1,
@@ -205,7 +246,7 @@ fn branch_with(ticks: usage.Ticks, shares: standing.Shares) -> Branch {
     job_id: "job",
     group: lab,
     is_own_jobs: false,
-    standing: standing.Standing { ticks, shares },
+    standing: standing.Standing { ticks, held_minutes, shares },
   }
 }
 
@@ -221,6 +262,9 @@ fn figure_in(text: Str) -> i128 {
   figure
 }
 
+// Reads the held minutes of the side that a text begins with, in the same units.
+fn held_in(text: Str) -> i128 { figure_in(text.cut_text(" faded and ").1 else "0") }
+
 // With any more, this test's own products wouldn't fit in an i128.
 type DrawnShares = Int where 1 <= it <= 100_000_000
 type WeeksIdle = Int where 0 <= it <= 62
@@ -229,6 +273,7 @@ test "a reader who divides an explanation's figures by its shares comes to the s
   ticks: [usage.Ticks; 2],
   shares: [DrawnShares; 2],
   weeks: WeeksIdle,
+  holds: [usage.Held; 2],
 ) {
   // Sides are drawn apart, level, and a tick from level.
   per_share = (ticks[0] >> weeks) / (shares[0] + shares[1])
@@ -237,18 +282,19 @@ test "a reader who divides an explanation's figures by its shares comes to the s
     (per_share * shares[0], per_share * shares[1]),
     (per_share * shares[0], per_share * shares[1] + 1),
   )
-  var ahead = branch_with(used.0, shares[0]), behind = branch_with(used.1, shares[1])
+  var ahead = branch_with(used.0, shares[0], each(0, holds[0]))
+  var behind = branch_with(used.1, shares[1], each(0, holds[1]))
   if behind.standing.beats(ahead.standing) { swap(edit ahead, edit behind) }
   found = Separation { within: ahead.group, depth: 1, ahead, behind }
   explanation = explain(found, reason_for(found))
 
-  figures = explanation.split('(').list()[1..].map(part => figure_in(part))
+  figures = explanation.split('(').list()[1..].map(part => figure_in(part) + held_in(part))
   (ours, theirs) = (figures[0] * behind.standing.shares, figures[1] * ahead.standing.shares)
   expect if explanation.contains("had used less") { ours < theirs } else { ours == theirs }
 
   // Each is also within half a hundredth of the true figure.
   for at, side in [ahead, behind] {
-    off_by = figures[at] - i128(side.standing.ticks) * 5.pow(16)
+    off_by = figures[at] - i128(side.standing.load()) * 5.pow(16)
     expect -5 * 10.pow(13) <= off_by <= 5 * 10.pow(13)
   }
 }

@@ -52,7 +52,14 @@ fn Model.sibling(self, path: [Int], depth: Int) -> Sibling {
 // These have the fields of a comparison's reply, in which the root's id is 1.
 pub data Verdict is Json { ahead: Text, reason: Text, level: Level, a: Side, b: Side }
 pub data Level { depth: Int, within_id: Int }
-pub data Side { group_id: Int, own_jobs_only: Bool, shares: Int, faded_minutes: F64 }
+
+pub data Side {
+  group_id: Int,
+  own_jobs_only: Bool,
+  shares: Int,
+  faded_minutes: F64,
+  held_minutes: Int,
+}
 
 fn Model.side(self, sibling: Sibling) -> Side {
   Side {
@@ -60,6 +67,7 @@ fn Model.side(self, sibling: Sibling) -> Side {
     own_jobs_only: sibling.is_own,
     shares: sibling.shares,
     faded_minutes: F64(sibling.used) / F64(2.pow(@week)) - F64(sibling.held),
+    held_minutes: sibling.held,
   }
 }
 

@@ -32,7 +32,8 @@ test "only administrators hand out tokens, and a new token ends the last one" {
 test "someone who has been shut out saves nothing by a request that was already on its way" {
   with_server(() => {
     lab = add_group(cluster, "Lab")
-    submit("waiting", lab)
+    for id in ["waiting", "running"] { submit(id, lab) }
+    scene.launch("running")
     for at, (method, path, body) in [
       ("POST", "/accounts/2/token", `{}`),  // The first caller's own account.
       ("POST", "/accounts", `{"name":"back door","role":"administrator"}`),
@@ -40,6 +41,7 @@ test "someone who has been shut out saves nothing by a request that was already 
       ("PATCH", "/groups/2", `{"shares":9}`),
       ("POST", "/jobs", `{"id":"new","group_id":2}`),
       ("POST", "/jobs/waiting/start", `{}`),
+      ("POST", "/jobs/running/requeue", `{}`),
       ("POST", "/jobs/waiting/cancel", `{}`),
       (
         "POST",

@@ -179,5 +179,13 @@ pub Migrations is db.Schema {
             and was.replaced_revision = (select revision from timeline))
         """,
     ),
+    db.step(
+      "add_job_run",
+      """
+        alter table job
+          add run bigint not null default 1 check (run > 0),
+          add requeued_revision bigint check ((requeued_revision is null) = (run = 1))
+        """,
+    ),
   ]
 }

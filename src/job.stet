@@ -34,15 +34,22 @@ pub type State = waiting | running | canceled | finished
 pub State is Json
 pub State is Row
 
+// A job begins a new run each time that it goes back in the queue.
+pub type Run = Int where it >= 1
+
 pub data Job is Row {
   id: Text,
   group_id: Int,
   state: State,
   figures: Figures,
+  run: Run = 1,
 
-  // The turn in which the service first heard of it, and the one in which it stopped waiting.
+  // The turn in which the service first heard of it.
   arrived_revision: Int,
   arrived_at: Moment,
+
+  // The turn in which it last went back, and the one in which its present run stopped waiting.
+  requeued_revision: Int? = none,
   left_revision: Int? = none,
   left_at: Moment? = none,
 
@@ -77,10 +84,30 @@ pub fn Job.held_minutes(self) -> Held {
   (@figures.processors else 0) * (@figures.time_limit_minutes else 0)
 }
 
-pub fn Job.started(self, turn: Turn) -> Job {
-  if @started_at is not none { return self }
+pub fn Job.started(self, run: Run, turn: Turn) -> Job {
+  if run > @run { fail later_run() }
+  if run < @run or @started_at is not none { return self }
   if @state != :waiting { fail not_waiting() }
   Job { ..@moved_to(:running, turn), started_at: turn.at }
+}
+
+// It keeps its `arrived_revision`, and so its place among its group's jobs.
+pub fn Job.requeued(self, run: Run, turn: Turn) -> Job {
+  if run > @run { fail later_run() }
+  if run < @run { return self }
+  if @state != :running {
+    fail error.conflict("That job isn't running.", code: "not_running")
+  }
+
+  Job {
+    ..self,
+    state: :waiting,
+    run: @run + 1,
+    requeued_revision: turn.revision,
+    left_revision: none,
+    left_at: none,
+    started_at: none,
+  }
 }
 
 // A running job has used some minutes, so it has to be posted as finished instead.
@@ -112,6 +139,10 @@ fn not_waiting() -> error.Error {
   error.conflict("That job isn't waiting.", code: "not_waiting")
 }
 
+fn later_run() -> error.Error {
+  error.conflict("That job hasn't reached that run.", code: "later_run")
+}
+
 pub fn find(edit tx: Tx, id: JobId) -> Job {
   tx.find<Job>(access.jobs(), id) else fail error.not_found("There's no such job.")
 }
@@ -120,6 +151,7 @@ pub data JobView {
   id: Text,
   group_id: Int,
   state: State,
+  run: Int,
   processors: Int?,
   time_limit_minutes: Int?,
   arrived_at: Moment,
@@ -138,6 +170,7 @@ pub fn Job.view(self) -> JobView {
     id: @id,
     group_id: @group_id,
     state: @state,
+    run: @run,
     processors: @figures.processors,
     time_limit_minutes: @figures.time_limit_minutes,
     arrived_at: @arrived_at,

@@ -7,15 +7,16 @@ import server/http { Created, SignedIn }
 import server/verbs { Verbs }
 import ./access { Caller, Scheduler }
 import ./group { TooMuchHeld }
-import ./job { Figures, Job, JobId, JobView }
+import ./job { Figures, Job, JobId, JobView, Run }
 import ./timeline { Turn }
 import ./usage { Charge, TooManyMinutes }
 
-// A job's id makes each of these safe to repeat at any time, so they need no idempotency key.
+// A job's id and run make each of these safe to repeat at any time, with no idempotency key.
 pub fn add_routes(edit router: http.Router<Caller>) {
   router.query("GET /jobs/:id", show_job)
   router.change("POST /jobs", submit_job, key: :ignored)
   router.change("POST /jobs/:id/start", start_job, key: :ignored)
+  router.change("POST /jobs/:id/requeue", requeue_job, key: :ignored)
   router.change("POST /jobs/:id/cancel", cancel_job, key: :ignored)
   router.change("POST /jobs/:id/finish", finish_job, key: :ignored)
 }
@@ -55,12 +56,22 @@ fn find_or_add(
   new
 }
 
-fn start_job(scheduler: Scheduler, edit tx: Tx, id: JobId) -> JobView {
+data Reported is http.Query { run: Run = 1 }
+
+fn start_job(scheduler: Scheduler, edit tx: Tx, id: JobId, reported: Reported) -> JobView {
   turn = access.begin_write(edit tx, scheduler.caller)
   known = job.find(edit tx, id)
-  started = known.started(turn)
+  started = known.started(reported.run, turn)
   save_change(scheduler, edit tx, turn, known, started)
   started.view()
+}
+
+fn requeue_job(scheduler: Scheduler, edit tx: Tx, id: JobId, reported: Reported) -> JobView {
+  turn = access.begin_write(edit tx, scheduler.caller)
+  known = job.find(edit tx, id)
+  requeued = known.requeued(reported.run, turn)
+  save_change(scheduler, edit tx, turn, known, requeued)
+  requeued.view()
 }
 
 fn cancel_job(scheduler: Scheduler, edit tx: Tx, id: JobId) -> JobView {

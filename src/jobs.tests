@@ -3,8 +3,8 @@ import tasks
 import time
 import server/scenarios { wait }
 import ./scene {
-  add_group, add_person, admin, cluster, finish, held_by, one_week, post_finish, post_job, launch,
-  submit, with_server,
+  add_group, add_person, admin, cluster, finish, held_by, one_week, post_finish, post_job, post_run,
+  requeue, launch, submit, with_server,
 }
 
 with scenarios
@@ -104,6 +104,7 @@ test "the scheduler reports jobs, and not even their group's head may" {
     for (path, body, status) in [
       ("/jobs", `{"id":"a","group_id":2}`, 201),
       ("/jobs/a/start", "", 200),
+      ("/jobs/a/requeue", "", 200),
       ("/jobs/b/cancel", "", 200),
       (
         "/jobs/a/finish",
@@ -266,5 +267,122 @@ test "a start that would take the cluster's holds past 10^13 leaves its job wait
 
     finish("large0", cluster, 1)
     launch("small")
+  })
+}
+
+// ## Going back
+
+test "a requeued job waits in its old place, and a report only counts in its own run" {
+  with_server(() => {
+    science = scene.add_close_faculties()
+    expect admin().post("/jobs/s1/start", "").int_at("run") == 1
+    back = post_run("s1", "requeue", 1)
+    expect back.status() == 200 and back.text_at("state") == "waiting"
+    expect back.int_at("run") == 2 and back.json_at("started_at") == "null"
+
+    for late in ["requeue?run=1", "requeue", "start?run=1", "start"] {
+      reply = admin().post("/jobs/s1/{late}", "")
+      expect reply.status() == 200 and reply.body == back.body
+    }
+
+    for (action, run, code) in [
+      ("start", 3, "later_run"),
+      ("requeue", 3, "later_run"),
+      ("requeue", 2, "not_running"),
+    ] {
+      reply = post_run("s1", action, run)
+      expect reply.status() == 409 and reply.text_at("code") == code
+    }
+
+    expect post_job("s1", science, (10, 100)).body == back.body
+    expect held_by([science]) == [0] and minutes_of([science]) == [600]
+    expect scene.queue_order() == "s1 s2 a1"
+
+    for _ in 0..2 { launch("s1", 2) }
+    expect post_run("s1", "requeue", 1).text_at("state") == "running"
+    expect post_run("s1", "start", 3).status() == 409 and held_by([science]) == [1000]
+  })
+}
+
+test "a requeue needs a running job, and a run is a whole number from 1" {
+  with_server(() => {
+    for id in ["waiting", "canceled", "finished"] { submit(id, cluster) }
+    _ = admin().post("/jobs/canceled/cancel", "")
+    launch("finished")
+    finish("finished", cluster, 1)
+    for id in ["waiting", "canceled", "finished"] {
+      expect post_run(id, "requeue", 1).text_at("code") == "not_running"
+    }
+
+    expect post_run("unknown", "requeue", 1).status() == 404
+    for action in ["start", "requeue"] {
+      for run in ["0", "-1", "1.5", "one", ""] {
+        expect admin().post("/jobs/waiting/{action}?run={run}", "").status() == 400
+      }
+
+      expect post_run("waiting", action, Int.max_value()).status() == 409
+    }
+  })
+}
+
+test "a job that has gone back can be canceled or finished, and its hold only ends once" {
+  with_server(() => {
+    for id in ["a", "other"] {
+      submit(id, cluster, (10, 100))
+      launch(id)
+    }
+
+    requeue("a")
+    if each(true, false) { expect admin().post("/jobs/a/cancel", "").status() == 200 }
+    finish("a", cluster, 70)
+    for action in ["start", "requeue"] {
+      expect post_run("a", action, 1).text_at("state") == "finished"
+      expect post_run("a", action, 2).status() == 409
+    }
+
+    expect held_by([cluster]) == [1000] and minutes_of([cluster]) == [70]
+    expect scene.queue_order() == ""
+  })
+}
+
+test "however a job's reports race, it holds its minutes just if it's left running" {
+  set_time_limit(5m)
+  with_server(() => {
+    lab = add_group(cluster, "Lab")
+    for (id, limit) in [("a", 100), ("b", 7)] {
+      submit(id, lab, (10, limit))
+      launch(id)
+    }
+
+    now = Clock.now()
+    statuses = simulate(only: [], () => tasks.map_index(5, report => match report {
+      0 => post_run("a", "requeue", 1).status()
+      1 => post_run("a", "start", 1).status()
+      2 => post_finish("b", lab, 3, now).status()
+      3 => post_run("a", "start", 2).status()
+      else => post_run("b", "requeue", 1).status()
+    }))
+
+    // The last two only count if they came after a's requeue, and before b's finish.
+    (a, b) = (admin().get("/jobs/a"), admin().get("/jobs/b"))
+    is_running = a.text_at("state") == "running"
+    expect statuses[..3] == [200, 200, 200] and a.int_at("run") == 2
+    expect statuses[3] == if is_running { 200 } else { 409 }
+    expect statuses[4] == if b.int_at("run") == 2 { 200 } else { 409 }
+    expect held_by([cluster, lab]) == if is_running { [1000, 1000] } else { [0, 0] }
+    expect minutes_of([cluster, lab]) == [3, 3]
+  })
+}
+
+test "whatever fails, a report that's sent again changes a hold once" {
+  set_time_limit(5m)
+  (action, held) = each(("start", 1000), ("requeue", 0))
+  with_server(() => {
+    lab = add_group(cluster, "Lab")
+    submit("a", lab, (10, 100))
+    if action == "requeue" { launch("a") }
+    _ = simulate(() => post_run("a", action, 1))
+    expect post_run("a", action, 1).status() == 200
+    expect held_by([cluster, lab]) == [held, held]
   })
 }

@@ -66,7 +66,13 @@ pub fn submit(id: Str, group_id: Int, figures: (Int, Int)? = none) {
   expect post_job(id, group_id, figures).status() == 201
 }
 
-pub fn launch(id: Str) { expect admin().post("/jobs/{id}/start", "").status() == 200 }
+pub fn post_run(id: Str, action: Str, run: Int) -> Reply {
+  admin().post("/jobs/{id}/{action}?run={run}", "")
+}
+
+pub fn launch(id: Str, run: Int = 1) { expect post_run(id, "start", run).status() == 200 }
+
+pub fn requeue(id: Str, run: Int = 1) { expect post_run(id, "requeue", run).status() == 200 }
 
 pub fn held_by(groups: [Int]) -> List<Int> {
   groups.map(id => admin().get("/groups/{id}").int_at("held_minutes"))

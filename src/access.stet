@@ -130,3 +130,10 @@ Jobs is tables.Shared {
 pub fn jobs() -> sql.Rows<Jobs> { Jobs.rows().read_only() }
 
 pub fn jobs_to_change(_: Scheduler, _: Turn) -> sql.Writable<Jobs, sql.Everyone> { Jobs.rows() }
+
+pub type Waits {}
+Waits is tables.Shared { name = "earlier_wait" }
+
+pub fn waits() -> sql.Rows<Waits> { Waits.rows().read_only() }
+
+pub fn waits_to_add(_: Turn) -> sql.Writable<Waits, sql.Everyone> { Waits.rows() }

@@ -6,6 +6,7 @@ import server/http { SignedIn }
 import server/verbs { Verbs }
 import ./access { Caller }
 import ./group { Group }
+import ./history { History }
 import ./job { Job, JobId, JobView }
 import ./ranking { Branch, Separation, Waiting }
 import ./timeline { Instant }
@@ -55,7 +56,7 @@ fn compare(_: SignedIn<Caller>, edit tx: Tx, pair: Pair) -> Comparison {
   }
 
   (a, b) = (job.find(edit tx, pair.a), job.find(edit tx, pair.b))
-  occasion = Occasion(a, b, timeline.now(edit tx))
+  occasion = Occasion(history.of(edit tx, a), history.of(edit tx, b), timeline.now(edit tx))
 
   var above = group.lineage(edit tx, a.group_id) + group.lineage(edit tx, b.group_id)
   above.sort_by_int(listed => listed.id)
@@ -64,10 +65,17 @@ fn compare(_: SignedIn<Caller>, edit tx: Tx, pair: Pair) -> Comparison {
 }
 
 // The point in history that a comparison is about.
-data Occasion { when: Instant, waited_together: Bool }
+data Occasion {
+  when: Instant,
+  waited_together: Bool,
+
+  // Whether that queue ended with each job's start.
+  a_started: Bool,
+  b_started: Bool,
+}
 
 // Standings move on, so go back to the last queue that had both jobs, if there was one.
-fn Occasion.new(a: Job, b: Job, now: Instant) -> Occasion {
+fn Occasion.new(a: History, b: History, now: Instant) -> Occasion {
   // No later queue had both.
   claim every revision: Int {
     if revision <= now.revision and a.was_waiting(revision) and b.was_waiting(revision) {
@@ -81,10 +89,25 @@ fn Occasion.new(a: Job, b: Job, now: Instant) -> Occasion {
       and (result.when == now or a.left_just_after(result.when) or b.left_just_after(result.when))
   }
 
-  newer = if a.arrived_revision < b.arrived_revision { b } else { a }
-  parted = min(a.departure() else now, b.departure() else now)
-  waited_together = newer.arrived_revision <= parted.revision
-  Occasion { when: if waited_together { parted } else { newer.arrival() }, waited_together }
+  var a_count = a.waits.size, b_count = b.waits.size
+  while a_count > 0 and b_count > 0 {
+    (a_wait, b_wait) = (a.waits[a_count - 1], b.waits[b_count - 1])
+    parted = min(a_wait.departure() else now, b_wait.departure() else now)
+    if max(a_wait.joined_revision, b_wait.joined_revision) <= parted.revision {
+      return Occasion {
+        when: parted,
+        waited_together: true,
+        a_started: a_wait.ended_in_start and a_wait.departure() == parted,
+        b_started: b_wait.ended_in_start and b_wait.departure() == parted,
+      }
+    }
+
+    // The later of the two waits began after all of the other job's had ended.
+    if a_wait.joined_revision > b_wait.joined_revision { a_count -= 1 } else { b_count -= 1 }
+  }
+
+  newer = if a.job.arrived_revision < b.job.arrived_revision { b.job } else { a.job }
+  Occasion { when: newer.arrival(), waited_together: false, a_started: false, b_started: false }
 }
 
 spec fn Side.shows(self, branch: Branch) -> Bool {
@@ -131,17 +154,15 @@ fn Comparison.new(a: Job, b: Job, groups: [Group], occasion: Occasion) -> Compar
       or (found.explains(groups, week, job_b, job_a) and result.reports(found, result.b, result.a))
   }
 
-  Occasion { when, waited_together } = occasion
+  Occasion { when, waited_together, a_started, b_started } = occasion
   (older, newer) = if a.arrived_revision < b.arrived_revision { (a, b) } else { (b, a) }
   found = ranking.separate(groups, as_waiting(older), as_waiting(newer), when.week())
 
-  behind = if found.behind.job_id == a.id { a } else { b }
-  started_out_of_turn =
-    waited_together and behind.started_at is not none and behind.departure() == when
+  started_out_of_turn = if found.behind.job_id == a.id { a_started } else { b_started }
   reason = if waited_together { reason_for(found) } else { Reason.never_waited_together }
   var explanation = explain(found, reason)
   if started_out_of_turn {
-    explanation += " The scheduler started job {behind.id} first anyway."
+    explanation += " The scheduler started job {found.behind.job_id} first anyway."
   }
 
   Comparison {

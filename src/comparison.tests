@@ -1,6 +1,6 @@
 import keys
 import server/scenarios { Reply }
-import ./scene { add_group, admin, cluster, finish, launch, submit, with_server }
+import ./scene { add_group, admin, cluster, finish, launch, requeue, submit, with_server }
 
 with scenarios
 with Keys, keys.KeyChecks = scene.secrets()
@@ -166,6 +166,44 @@ test "jobs that never waited together have the figures from when the later one a
     expect reply.text_at("as_of") == reply.text_at("b.job.arrived_at")
     expect reply.text_at("a.group_name") == "Science" and reply.int_at("a.shares") == 3
     expect reply.json_at("a.faded_minutes") == "50" and reply.json_at("b.faded_minutes") == "0"
+  })
+}
+
+test "a job that has gone back is compared in whichever of its runs last met the other" {
+  with_server(() => {
+    for id in ["x", "y"] { submit(id, cluster) }
+    launch("y")
+    as_of = ask("x", "y").text_at("as_of")
+    scene.restart_after(1h)
+    _ = admin().post("/jobs/x/cancel", "")
+    submit("z", cluster)
+    _ = admin().post("/jobs/z/cancel", "")
+    submit("w", cluster)
+    expect verdict("y", "w") == "null never_waited_together 1 Cluster"
+
+    for run in 1..=3 {
+      requeue("y", run)
+      expect verdict("x", "y") == "x submitted_first 1 Cluster"
+      expect ask("x", "y").json_at("started_out_of_turn") == "true"
+      expect ask("x", "y").text_at("as_of") == as_of
+      expect verdict("y", "z") == "null never_waited_together 1 Cluster"
+      expect ask("y", "z").text_at("as_of") == ask("y", "z").text_at("b.job.arrived_at")
+      expect verdict("y", "w") == "y submitted_first 1 Cluster"
+      launch("y", run + 1)
+    }
+  })
+}
+
+test "a start out of turn is only told of until the two jobs wait together again" {
+  with_server(() => {
+    for id in ["first", "backfilled"] { submit(id, cluster) }
+    launch("backfilled")
+    requeue("backfilled")
+    expect ask("first", "backfilled").json_at("started_out_of_turn") == "false"
+
+    action = each("start", "cancel")
+    expect scene.post_run("backfilled", action, 2).status() == 200
+    expect ask("first", "backfilled").json_at("started_out_of_turn") == "{action == "start"}"
   })
 }
 

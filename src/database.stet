@@ -187,5 +187,18 @@ pub Migrations is db.Schema {
           add requeued_revision bigint check ((requeued_revision is null) = (run = 1))
         """,
     ),
+    db.step(
+      "create_earlier_wait",
+      """
+        create table earlier_wait (
+          job_id text not null references job,
+          run bigint not null,
+          joined_revision bigint not null,
+          left_revision bigint not null check (left_revision > joined_revision),
+          left_at timestamptz not null,
+          ended_in_start boolean not null,
+          primary key (job_id, run))
+        """,
+    ),
   ]
 }

@@ -59,15 +59,6 @@ pub data Job is Row {
   charged_revision: Int? = none,
 } where (left_revision is none) == (left_at is none)
 
-// True if it was in the queue as that revision left it.
-pub spec fn Job.was_waiting(self, revision: Int) -> Bool {
-  @arrived_revision <= revision and not (@left_revision is some(left) and left <= revision)
-}
-
-pub spec fn Job.left_just_after(self, instant: Instant) -> Bool {
-  @left_revision is some(left) and left == instant.revision + 1 and @left_at == instant.at
-}
-
 pub fn Job.new(id: JobId, group_id: Int, figures: Figures, turn: Turn) -> Job {
   Job {
     id,
@@ -128,12 +119,8 @@ fn Job.moved_to(self, state: State, turn: Turn) -> Job {
   Job { ..self, state, left_revision: turn.revision, left_at: turn.at }
 }
 
-// These two are just before the job's own turn, which may have charged its minutes.
+// This is just before the job's own turn, which may have charged its minutes.
 pub fn Job.arrival(self) -> Instant { Instant { revision: @arrived_revision - 1, at: @arrived_at } }
-
-pub fn Job.departure(self) -> Instant? {
-  Instant { revision: (try @left_revision) - 1, at: try @left_at }
-}
 
 fn not_waiting() -> error.Error {
   error.conflict("That job isn't waiting.", code: "not_waiting")

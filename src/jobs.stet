@@ -7,6 +7,7 @@ import server/http { Created, SignedIn }
 import server/verbs { Verbs }
 import ./access { Caller, Scheduler }
 import ./group { TooMuchHeld }
+import ./history
 import ./job { Figures, Job, JobId, JobView, Run }
 import ./timeline { Turn }
 import ./usage { Charge, TooManyMinutes }
@@ -126,7 +127,7 @@ fn finish_job(scheduler: Scheduler, edit tx: Tx, id: JobId, sent: Finish) -> Job
   finished.view()
 }
 
-// Every change to a job goes through here, so that the groups above it keep in step with it.
+// Every change to a job goes through here, so that its history and its groups keep in step with it.
 fn save_change(
   scheduler: Scheduler,
   edit tx: Tx,
@@ -136,6 +137,8 @@ fn save_change(
   charge: Charge? = none,
 ) {
   tx.save(access.jobs_to_change(scheduler, turn), known, changed)
+  if changed.run != known.run { history.keep_wait(edit tx, turn, known) }
+
   hold_change = changed.held_minutes() - known.held_minutes()
   if hold_change == 0 and charge is none { return }
 

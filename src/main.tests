@@ -11,10 +11,11 @@ with scenarios
 with Keys, keys.KeyChecks = scene.secrets()
 
 // Makes one change to both the service and the model. Small figures make ties likely.
-fn take_step(edit plain: Model, edit rng: random.Rng, id: Text) {
+fn take_step(edit plain: Model, edit rng: random.Rng, step: Int) {
+  id = "n{step}"
   (group, week) = (rng.below(plain.groups.size), plain.week)
   (group_id, shares) = (cluster + group, 1 + rng.below(3))
-  match rng.below(14) {
+  match rng.below(18) {
     0..=1 => {
       _ = add_group(group_id, id, shares)
       plain.groups.push(model.Group { parent: group, shares })
@@ -33,22 +34,22 @@ fn take_step(edit plain: Model, edit rng: random.Rng, id: Text) {
     }
     6 if not plain.waiting.is_empty() => {
       job = plain.waiting.remove(rng.below(plain.waiting.size))
-      action = ["start", "cancel", "finish"][rng.below(3)]
-      if action != "finish" {
-        expect admin().post("/jobs/{job.id}/{action}", "").status() == 200
-      }
-
-      if action != "cancel" {
+      if rng.below(2) == 0 {
+        expect admin().post("/jobs/{job.id}/cancel", "").status() == 200
+      } else {
         scene.finish(job.id, cluster + job.group, 6)
         plain.finished.push(model.Finished { group: job.group, minutes: 6, week })
       }
     }
-    7..=8 if not plain.waiting.is_empty() => {
-      job = plain.waiting.remove(rng.below(plain.waiting.size))
-      scene.launch(job.id)
-      plain.running.push(job)
+    7..=9 if not plain.waiting.is_empty() => {
+      job = plain.start(rng.below(plain.waiting.size))
+      scene.launch(job.id, job.run)
     }
-    9 if not plain.running.is_empty() => {
+    10 if not plain.running.is_empty() => {
+      job = plain.requeue(rng.below(plain.running.size))
+      scene.requeue(job.id, job.run)
+    }
+    11 if not plain.running.is_empty() => {
       job = plain.running.remove(rng.below(plain.running.size))
       scene.finish(job.id, cluster + job.group, 2)
       plain.finished.push(model.Finished { group: job.group, minutes: 2, week })
@@ -56,16 +57,12 @@ fn take_step(edit plain: Model, edit rng: random.Rng, id: Text) {
     else => {
       (processors, limit) = (rng.below(4), 1 + rng.below(2))
       submit(id, group_id, if processors == 0 { none } else { some((processors, limit)) })
-      plain.waiting.push(model.Job { id, group, asked_minutes: processors * limit })
-    }
-  }
-}
-
-// Each pair keeps its verdict from the last queue that had both jobs.
-fn note_verdicts(edit verdicts: Map<(Text, Text), Verdict>, plain: Model) {
-  for at, newer in plain.waiting {
-    for older in plain.waiting[..at] {
-      verdicts[(older.id, newer.id)] = plain.verdict(older, newer)
+      plain.waiting.push(model.Job {
+        id,
+        submitted: step,
+        group,
+        asked_minutes: processors * limit,
+      })
     }
   }
 }
@@ -75,17 +72,16 @@ test "queues, totals and explanations agree with a plain model over several week
   seed = each(0..8)
   with_server(() => {
     var plain = Model {}, rng = random.new(u64(seed))
-    var last_verdicts = Map<(Text, Text), Verdict>()
     for step in 1..=100 {
       if step % 28 == 0 {
         scene.restart_after(one_week)
         plain.week += 1
-        note_verdicts(edit last_verdicts, plain)
+        plain.note_verdicts()
       }
 
-      take_step(edit plain, edit rng, "n{step}")
+      take_step(edit plain, edit rng, step)
       expect scene.queue_order() == plain.queue_order()
-      note_verdicts(edit last_verdicts, plain)
+      plain.note_verdicts()
     }
 
     for group in 0..plain.groups.size {
@@ -94,9 +90,59 @@ test "queues, totals and explanations agree with a plain model over several week
       expect scene.held_by([cluster + group]) == [plain.held_beneath(group)]
     }
 
-    for (older, newer), verdict in last_verdicts {
+    for (older, newer), verdict in plain.last_verdicts {
       reply = admin().get("/comparison?a={newer}&b={older}")
       expect json.decode<Verdict>(reply.body) == verdict
+    }
+  })
+}
+
+test "holds and explanations agree with it while a few jobs keep going back" {
+  set_time_limit(5m)
+  seed = each(0..4)
+  with_server(() => {
+    var plain = Model {}, rng = random.new(u64(seed))
+    for at, parent in [0, 0, 1] {
+      _ = add_group(cluster + parent, "g{at}", 2)
+      plain.groups.push(model.Group { parent, shares: 2 })
+    }
+
+    var ids = List<Text>(), reports = List<(Text, Text, Int)>()
+    for step in 0..40 {
+      if step % 8 == 0 {
+        (id, group, limit) = ("n{step}", rng.below(4), 1 + rng.below(3))
+        submit(id, cluster + group, (1, limit))
+        plain.waiting.push(model.Job { id, submitted: step, group, asked_minutes: limit })
+        ids.push(id)
+      } else {
+        // Most of the jobs are running, so that two seldom wait together.
+        starts = plain.running.is_empty() or (not plain.waiting.is_empty() and rng.below(3) > 0)
+        job = if starts {
+          plain.start(rng.below(plain.waiting.size))
+        } else {
+          plain.requeue(rng.below(plain.running.size))
+        }
+
+        // Each report is followed by a stray copy of any that has been sent.
+        reports.push((job.id, if starts { "start" } else { "requeue" }, job.run))
+        for at in [reports.size - 1, rng.below(reports.size)] {
+          (id, action, run) = reports[at]
+          expect scene.post_run(id, action, run).status() == 200
+        }
+      }
+
+      plain.note_verdicts()
+      expect scene.queue_order() == plain.queue_order()
+      expect scene.held_by([1, 2, 3, 4]) == List.filled_by(4, group => plain.held_beneath(group))
+      for at, newer in ids {
+        for older in ids[..at] {
+          reply = admin().get("/comparison?a={newer}&b={older}")
+          match plain.last_verdicts.get((older, newer)) {
+            some(verdict) => expect json.decode<Verdict>(reply.body) == verdict
+            none => expect reply.text_at("reason") == "never_waited_together"
+          }
+        }
+      }
     }
   })
 }

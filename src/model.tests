@@ -4,7 +4,7 @@ import json { Json }
 
 // Groups are known by their positions, and the root is 0.
 pub data Group { parent: Int?, shares: Int, own_shares: Int = 1 }
-pub data Job { id: Text, group: Int, asked_minutes: Int }
+pub data Job { id: Text, submitted: Int, group: Int, asked_minutes: Int, run: Int = 1 }
 pub data Finished { group: Int, minutes: Int, week: Int }
 
 pub data Model {
@@ -13,6 +13,9 @@ pub data Model {
   running: List<Job> = [],
   finished: List<Finished> = [],
   week: Int = 2,  // A job may be posted two weeks late.
+
+  // Each pair, older first, keeps its verdict from the last queue that had both jobs.
+  last_verdicts: Map<(Text, Text), Verdict> = Map(),
 }
 
 fn Model.path(self, group: Int) -> List<Int> {
@@ -50,7 +53,15 @@ fn Model.sibling(self, path: [Int], depth: Int) -> Sibling {
 }
 
 // These have the fields of a comparison's reply, in which the root's id is 1.
-pub data Verdict is Json { ahead: Text, reason: Text, level: Level, a: Side, b: Side }
+pub data Verdict is Json {
+  ahead: Text,
+  reason: Text,
+  level: Level,
+  a: Side,
+  b: Side,
+  started_out_of_turn: Bool,
+}
+
 pub data Level { depth: Int, within_id: Int }
 
 pub data Side {
@@ -89,6 +100,7 @@ pub fn Model.verdict(self, older: Job, newer: Job) -> Verdict {
     level: Level { depth, within_id: old_path[depth - 1] + 1 },
     a: @side(y),
     b: @side(x),
+    started_out_of_turn: false,
   }
 }
 
@@ -99,4 +111,32 @@ pub fn Model.queue_order(self) -> Text {
   }
 
   queue.map(job => copy job.id).join(" ")
+}
+
+pub fn Model.note_verdicts(edit self) {
+  for at, newer in @waiting {
+    for older in @waiting[..at] {
+      @last_verdicts[(older.id, newer.id)] = @verdict(older, newer)
+    }
+  }
+}
+
+// These two take a position in `waiting` or `running`, and return the job as it was there.
+pub fn Model.start(edit self, at: Int) -> Job {
+  job = @waiting.remove(at)
+  for other in @waiting {
+    pair = if other.submitted < job.submitted { (other.id, job.id) } else { (job.id, other.id) }
+    edit verdict = @last_verdicts[pair]
+    verdict.started_out_of_turn = verdict.ahead != job.id
+  }
+
+  @running.push(job)
+  job
+}
+
+pub fn Model.requeue(edit self, at: Int) -> Job {
+  job = @running.remove(at)
+  @waiting.push(Job { ..job, run: job.run + 1 })
+  @waiting.sort_by(listed => listed.submitted)
+  job
 }

@@ -2,7 +2,8 @@ import keys
 import sql
 import server/scenarios
 import server/test_db
-import ./scene { add_group, cluster, finish, submit, with_server }
+import ./main
+import ./scene { add_group, admin, cluster, finish, submit, with_server }
 
 with scenarios
 with Keys, keys.KeyChecks = scene.secrets()
@@ -62,5 +63,67 @@ test "the database refuses a write that would put a hold wrong" {
     expect refusal(
       "update job set state = 'running', left_revision = 9, left_at = now() where id = 'next'"
     ).contains("holds_follow_jobs")
+  })
+}
+
+// The writes of a build from before holds and runs, in turns 1 to 10.
+const old_writes: [Sql] = [
+  """
+    insert into share_group (parent_id, name, creator_id, shares, own_shares)
+    values (1, 'Science', 1, 60, 1), (1, 'Arts', 1, 40, 1)
+    """,
+  """
+    insert into job
+      (id, group_id, state, arrived_revision, arrived_at, left_revision, left_at, started_at)
+    values
+      ('s', 2, 'waiting', 3, now(), null, null, null),
+      ('running', 3, 'running', 4, now(), 6, now(), now()),
+      ('canceled', 3, 'canceled', 5, now(), 7, now(), null),
+      ('a', 3, 'waiting', 8, now(), null, null, null),
+      ('finished', 2, 'waiting', 9, now(), null, null, null)
+    """,
+  """
+    with turn as (update timeline set revision = 10, at = now()),
+    versions as (
+      insert into group_version
+      select id, parent_id, name, head_id, shares, own_shares, 0, 0, 0, 0, 0, 0, 10
+      from share_group where id <= 2),
+    charged as (
+      update share_group set minutes = 900, ticks = 900 * 65536, week = 2982,
+        own_minutes = 900 * (id - 1), own_ticks = 900 * 65536 * (id - 1), own_week = 2982 * (id - 1)
+      where id <= 2)
+    update job set state = 'finished', left_revision = 10, left_at = now(), finished_at = now(),
+      minutes = 900, charged_revision = 10
+    where id = 'finished'
+    """,
+]
+
+test "a database from before holds and runs keeps its queue, totals and comparisons" {
+  test_db.run(main.main, Migrations.steps[..15], inserts: old_writes, () => {
+    expect scene.queue_order() == "a s" and scene.held_by([1, 2, 3]) == [0, 0, 0]
+    science = admin().get("/groups/2")
+    expect science.int_at("processor_minutes") == 900 and science.json_at("faded_minutes") == "900"
+    for id in ["s", "running", "canceled", "finished"] {
+      shown = admin().get("/jobs/{id}")
+      expect shown.int_at("run") == 1 and shown.json_at("processors") == "null"
+    }
+
+    fields = ["ahead", "reason", "started_out_of_turn", "a.faded_minutes", "a.held_minutes"]
+    for (pair, expected) in [
+      ("a=s&b=a", `"a" "less_use_per_share" false 900 0`),
+      ("a=s&b=running", `"s" "more_shares" true 0 0`),
+      ("a=s&b=canceled", `"s" "more_shares" false 0 0`),
+      ("a=finished&b=a", `"finished" "more_shares" false 0 0`),
+      ("a=finished&b=running", `null "never_waited_together" false 0 0`),
+    ] {
+      reply = admin().get("/comparison?{pair}")
+      expect fields.map(field => reply.json_at(field)).join(" ") == expected
+    }
+
+    past = "/comparison?a=running&b=canceled"
+    as_of = admin().get(past).text_at("as_of")
+    scene.requeue("running")
+    expect scene.queue_order() == "running a s" and scene.held_by([1, 2, 3]) == [0, 0, 0]
+    expect admin().get(past).text_at("as_of") == as_of
   })
 }

@@ -43,3 +43,25 @@ call '/comparison?a=j2&b=j20000' | expect '.ahead == "j2" and .level.depth == 1'
 call /groups --json '{"parent_id":20001,"name":"deeper","shares":1}' | expect '.id == 20002'
 call /groups/20002 -X PATCH --json '{"shares":2}'
 call '/groups?parent_id=1' | expect '(.items | length) == 1000'
+
+# The largest hold, at the bottom of the chain.
+call /jobs --json '{"id":"deep","group_id":20002,"processors":100000,"time_limit_minutes":100000}' |
+  expect '.run == 1'
+call /jobs/deep/start -X POST | expect '.state == "running"'
+call '/comparison?a=j2&b=j20000' | expect '.b.held_minutes == 10000000000'
+call /jobs/deep/requeue -X POST | expect '.run == 2'
+call /groups/1 | expect '.held_minutes == 0'
+
+# Two jobs that have each gone back 100,000 times, or as many as RUNS says, and only met in run 1.
+runs=${RUNS:-100000}
+psql -q -v ON_ERROR_STOP=1 "$DATABASE_URL" <<SQL
+insert into job (id, group_id, state, arrived_revision, arrived_at, run, requeued_revision, left_revision, left_at)
+  select 'r' || n, 2, 'canceled', revision + 1 + n, now(), $runs + 1, last, last + 1, now()
+  from timeline, generate_series(0, 1) n, lateral (select revision + 4 * $runs + 2 * n + 1) run (last);
+insert into earlier_wait
+  select 'r' || n, run, revision + case when run = 1 then 1 + n else 4 * run + 2 * n - 3 end,
+    revision + case when run = 1 then 4 - n else 4 * run + 2 * n - 2 end, now(), true
+  from timeline, generate_series(0, 1) n, generate_series(1, $runs) run;
+update timeline set revision = revision + 4 * $runs + 4;
+SQL
+call '/comparison?a=r0&b=r1' | expect '.ahead == "r0" and .started_out_of_turn'

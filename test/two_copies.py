@@ -1,5 +1,5 @@
 #!/usr/bin/env python3
-"""Two copies of the built program share a database, and each is told of every finished job."""
+"""Two copies of the built program share a database, and each is sent every report."""
 import json
 import os
 import subprocess
@@ -46,13 +46,30 @@ def race():
         body = {"group_id": owners[job % 3], "processor_minutes": job, "finished_at": now}
         call(port, f"/jobs/{job}/finish", body)
 
+    # Of every ten jobs, one runs twice before it finishes. Beside it, one more is left running in its
+    # second run, and one more is left waiting.
+    def report(port, job):
+        if job % 10 < 3:
+            name = [job, f"running-{job}", f"waiting-{job}"][job % 10]
+            figures = {"processors": 2, "time_limit_minutes": job + 1}
+            call(port, "/jobs", {"id": str(name), "group_id": owners[job % 3], **figures})
+            call(port, f"/jobs/{name}/start", {})
+            call(port, f"/jobs/{name}/requeue", {})
+            if job % 10 < 2:
+                call(port, f"/jobs/{name}/start?run=2", {})
+        finish(port, job)
+
+    def check(field, own):
+        shown = [group[field] for group in call(PORTS[1], "/groups")["items"]]
+        assert shown == [sum(own), own[0] + own[1], own[1], own[2]], (field, shown)
+
     with ThreadPoolExecutor(16) as pool:
-        for sent in [pool.submit(finish, port, job) for job in range(JOBS) for port in PORTS]:
+        for sent in [pool.submit(report, port, job) for job in range(JOBS) for port in PORTS]:
             sent.result()
 
-    own = [sum(range(first, JOBS, 3)) for first in range(3)]
-    recorded = [group["processor_minutes"] for group in call(PORTS[1], "/groups")["items"]]
-    assert recorded == [sum(own), own[0] + own[1], own[1], own[2]], recorded
+    by_owner = [range(first, JOBS, 3) for first in range(3)]
+    check("processor_minutes", [sum(jobs) for jobs in by_owner])
+    check("held_minutes", [sum(2 * (job + 1) for job in jobs if job % 10 == 1) for jobs in by_owner])
 
 
 with open("servers.log", "w") as log:

@@ -91,6 +91,13 @@ fn Occasion.new(a: History, b: History, now: Instant) -> Occasion {
 
   var a_count = a.waits.size, b_count = b.waits.size
   while a_count > 0 and b_count > 0 {
+    // No queue had both jobs during any wait that has been passed over.
+    invariant every i, ours in a.waits {
+      every j, theirs in b.waits {
+        if i >= a_count or j >= b_count { not ours.overlaps(theirs, now) }
+      }
+    }
+
     (a_wait, b_wait) = (a.waits[a_count - 1], b.waits[b_count - 1])
     parted = min(a_wait.departure() else now, b_wait.departure() else now)
     if max(a_wait.joined_revision, b_wait.joined_revision) <= parted.revision {
@@ -115,16 +122,19 @@ spec fn Side.shows(self, branch: Branch) -> Bool {
     and (@group_id, @group_name) == (branch.group.id, branch.group.name)
     and @own_jobs_only == branch.is_own_jobs
     and @shares == branch.standing.shares
+    and @held_minutes == branch.standing.held_minutes
     and identical(@faded_minutes, usage.in_minutes(branch.standing.ticks))
 }
 
 spec fn Reason.is_true_of(self, ahead: Branch, behind: Branch) -> Bool {
   (ours, theirs) = (ahead.standing, behind.standing)
   match self {
-    :less_use_per_share => ours.ticks * theirs.shares < theirs.ticks * ours.shares
+    :less_use_per_share => ours.load() * theirs.shares < theirs.load() * ours.shares
     :more_shares =>
-      ours.ticks * theirs.shares == theirs.ticks * ours.shares and ours.shares > theirs.shares
-    :older_sibling => ours == theirs and ahead.group.id < behind.group.id
+      ours.load() * theirs.shares == theirs.load() * ours.shares and ours.shares > theirs.shares
+    :older_sibling => ours.load() == theirs.load()
+      and ours.shares == theirs.shares
+      and ahead.group.id < behind.group.id
     :submitted_first => ahead.is_own_jobs and behind.is_own_jobs
     :never_waited_together => true
   }

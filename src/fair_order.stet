@@ -45,14 +45,23 @@ pub spec fn Sibling.ticks(self, week: Week) -> Int {
   usage.faded(@group.total.ticks, week - @group.total.week)
 }
 
+pub spec fn Sibling.held_minutes(self) -> Int {
+  if @is_own_jobs { @group.own_held_minutes } else { @group.held_minutes }
+}
+
+// A held minute counts in full, in any week.
+pub spec fn Sibling.load(self, week: Week) -> Int {
+  @ticks(week) + @held_minutes() * usage.ticks_per_minute
+}
+
 pub spec fn Sibling.has_job(self, groups: [Group], job: Waiting) -> Bool {
   if @is_own_jobs { job.group_id == @group.id } else { is_within(groups, job.group_id, @group.id) }
 }
 
-// Less use per share wins, then more shares, and then the older. A group's own jobs are as old as
-// the group.
+// Fewer faded plus held minutes per share wins, then more shares, and then the older. A group's own
+// jobs are as old as the group.
 pub spec fn Sibling.outranks(self, other: Sibling, week: Week) -> Bool {
-  (ours, theirs) = (@ticks(week) * other.shares(), other.ticks(week) * @shares())
+  (ours, theirs) = (@load(week) * other.shares(), other.load(week) * @shares())
   if ours != theirs { return ours < theirs }
   if @shares() != other.shares() { return @shares() > other.shares() }
   @group.id < other.group.id

@@ -50,6 +50,12 @@ spec fn Group.without_use(self) -> Group {
   Group { ..self, total: usage.unused, own_minutes: 0, own_ticks: 0, own_week: 0 }
 }
 
+pub spec fn Group.holds(self) -> (Int, Int) { (@held_minutes, @own_held_minutes) }
+
+pub spec fn Group.without_holds(self) -> Group {
+  Group { ..self, held_minutes: 0, own_held_minutes: 0 }
+}
+
 spec fn has_room(line: [Group], charge: Charge) -> Bool {
   every was in line {
     max(was.total.minutes, was.own_minutes) + charge.minutes <= usage.max_minutes
@@ -106,6 +112,19 @@ pub data TooMuchHeld {}
 
 // Returns a lineage as it is once a job of its last group holds `change` more minutes, or fewer.
 pub fn holding(line: [Group], change: Int) -> List<Group> {
+  claim fails == any was in line { was.held_minutes + change > 10_000_000_000_000 }
+  claim if succeeds {
+    result.size == line.size and every at, was in line {
+      result[at].without_holds() == was.without_holds()
+        and result[at].held_minutes == was.held_minutes + change
+        and result[at].own_held_minutes
+          == was.own_held_minutes + if at == line.size - 1 { change } else { 0 }
+    }
+  }
+
+  // A job's hold can always end, however much the cluster holds.
+  claim if change <= 0 { succeeds }
+
   if line.any(was => was.held_minutes + change > usage.max_held) { fail TooMuchHeld {} }
 
   var after = List<Group>()

@@ -18,6 +18,11 @@ pub spec fn Wait.covers(self, revision: Int) -> Bool {
   @joined_revision <= revision and not (@left_revision is some(left) and left <= revision)
 }
 
+pub spec fn Wait.overlaps(self, other: Wait, now: Instant) -> Bool {
+  later = max(@joined_revision, other.joined_revision)
+  later <= now.revision and @covers(later) and other.covers(later)
+}
+
 spec fn Wait.ends_just_after(self, instant: Instant) -> Bool {
   @left_revision is some(left) and left == instant.revision + 1 and @left_at == instant.at
 }

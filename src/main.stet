@@ -52,7 +52,9 @@ claim before group.save(_, _, was, changed) inside db.change {
 // Nobody's past use is forgiven: it only changes by adding a charge.
 claim before group.save(_, _, was, changed) inside db.change {
   changed.use() == was.use() or any group.charged(line, _) returned charged {
-    any at, listed in line { listed == was and charged.get(at) == changed }
+    any at, listed in line {
+      listed.without_holds() == was.without_holds() and charged.get(at) == changed
+    }
   }
 }
 

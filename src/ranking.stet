@@ -124,6 +124,7 @@ pub spec fn Branch.stands_for(self, job: Waiting, groups: [Group], week: Week) -
     and groups.has(@group)
     and @sibling().has_job(groups, job)
     and @standing.ticks == @sibling().ticks(week)
+    and @standing.held_minutes == @sibling().held_minutes()
     and @standing.shares == @sibling().shares()
 }
 

@@ -26,7 +26,9 @@ spec fn is_numbered(member: Member, node: Int, group_count: Int, job_count: Int)
 }
 
 spec fn is_standing_of(standing: Standing, sibling: Sibling, week: Week) -> Bool {
-  standing.ticks == sibling.ticks(week) and standing.shares == sibling.shares()
+  standing.ticks == sibling.ticks(week)
+    and standing.held_minutes == sibling.held_minutes()
+    and standing.shares == sibling.shares()
 }
 
 // True if each node so far has the parent and the standing of what it stands for.

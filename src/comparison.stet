@@ -89,6 +89,9 @@ fn Occasion.new(a: History, b: History, now: Instant) -> Occasion {
       and (result.when == now or a.left_just_after(result.when) or b.left_just_after(result.when))
   }
 
+  claim result.a_started == (result.waited_together and a.started_just_after(result.when))
+  claim result.b_started == (result.waited_together and b.started_just_after(result.when))
+
   var a_count = a.waits.size, b_count = b.waits.size
   while a_count > 0 and b_count > 0 {
     // No queue had both jobs during any wait that has been passed over.
@@ -157,6 +160,9 @@ fn Comparison.new(a: Job, b: Job, groups: [Group], occasion: Occasion) -> Compar
   spec week = usage.week_of(occasion.when.at)
   claim result.as_of == occasion.when.at
   claim (result.reason != :never_waited_together) == occasion.waited_together
+  claim if result.ahead == a.id { result.started_out_of_turn == occasion.b_started }
+  claim if result.ahead == b.id { result.started_out_of_turn == occasion.a_started }
+  claim if result.started_out_of_turn { occasion.a_started or occasion.b_started }
 
   // Its level, sides, winner and reason are true of those groups in that week.
   claim any found: Separation {

@@ -140,6 +140,20 @@ pub fn holding(line: [Group], change: Int) -> List<Group> {
   after
 }
 
+// A running job costs a group the same standing wherever beneath it the job is.
+pub proof fn subgroups_hide_no_hold(
+  one: [Group],
+  other: [Group],
+  at: Size,
+  change: Int,
+  week: Week,
+) {
+  require at < one.size, at < other.size, one[at] == other[at], week >= one[at].total.week
+  claim if holding(one, change) returns first and holding(other, change) returns second {
+    first[at].standing(week) == second[at].standing(week)
+  }
+}
+
 // Returns the groups from the root down to this one, or fails with 404.
 pub fn lineage(edit tx: Tx, id: Int) -> List<Group> {
   claim if succeeds { result.size > 0 }

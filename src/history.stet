@@ -5,13 +5,16 @@ import ./access
 import ./job { Job }
 import ./timeline { Instant, Turn }
 
-// The turn in which a job joined the queue, and the one in which it left.
+// The turn in which a job joined the queue, and the one in which it left. They're the same for a
+// job that was first heard of by its finish.
 pub data Wait is Row {
   joined_revision: Int,
   left_revision: Int?,
   left_at: Moment?,
   ended_in_start: Bool,
-} where (left_revision is none) == (left_at is none)
+}
+  where (left_revision is none) == (left_at is none),
+    not (left_revision is some(left) and left < joined_revision)
 
 // True if the job was in the queue as that revision left it.
 pub spec fn Wait.covers(self, revision: Int) -> Bool {
@@ -53,8 +56,7 @@ pub fn keep_wait(edit tx: Tx, turn: Turn, known: Job) {
 // A job and all of its waits, oldest first.
 pub data History { job: Job, waits: List<Wait> }
   where every at in 1..waits.size {
-    waits[at - 1].left_revision is some(left)
-      and waits[at - 1].joined_revision < left < waits[at].joined_revision
+    waits[at - 1].left_revision is some(left) and left < waits[at].joined_revision
   }
 
 pub spec fn History.was_waiting(self, revision: Int) -> Bool {
@@ -63,6 +65,10 @@ pub spec fn History.was_waiting(self, revision: Int) -> Bool {
 
 pub spec fn History.left_just_after(self, instant: Instant) -> Bool {
   any wait in @waits { wait.ends_just_after(instant) }
+}
+
+pub spec fn History.started_just_after(self, instant: Instant) -> Bool {
+  any wait in @waits { wait.ended_in_start and wait.ends_just_after(instant) }
 }
 
 pub fn of(edit tx: Tx, known: Job) -> History {

@@ -71,19 +71,54 @@ pub fn Job.new(id: JobId, group_id: Int, figures: Figures, turn: Turn) -> Job {
 }
 
 pub fn Job.held_minutes(self) -> Held {
+  claim result == match (@state, @figures.processors, @figures.time_limit_minutes) {
+    (:running, some(processors), some(limit)) => processors * limit
+    else => 0
+  }
+
   if @state != :running { return 0 }
   (@figures.processors else 0) * (@figures.time_limit_minutes else 0)
 }
 
 pub fn Job.started(self, run: Run, turn: Turn) -> Job {
+  // A late or repeated report changes nothing.
+  spec is_old = run < @run or (run == @run and @started_at is not none)
+  claim succeeds == (is_old or (run == @run and @state == :waiting))
+  claim if succeeds {
+    result
+      == if is_old {
+        self
+      } else {
+        Job {
+          ..self,
+          state: :running,
+          left_revision: turn.revision,
+          left_at: turn.at,
+          started_at: turn.at,
+        }
+      }
+  }
+
   if run > @run { fail later_run() }
   if run < @run or @started_at is not none { return self }
   if @state != :waiting { fail not_waiting() }
   Job { ..@moved_to(:running, turn), started_at: turn.at }
 }
 
-// It keeps its `arrived_revision`, and so its place among its group's jobs.
 pub fn Job.requeued(self, run: Run, turn: Turn) -> Job {
+  claim succeeds == (run < @run or (run == @run and @state == :running))
+
+  // A late or repeated report can't stop a later run.
+  claim if run < @run { succeeds and result == self }
+  claim if succeeds and run == @run {
+    result.run == run + 1 and result.state == :waiting and result.started_at is none
+  }
+
+  // Going back costs a job neither its place nor any minutes.
+  claim if succeeds {
+    result.arrived_revision == @arrived_revision and result.minutes == @minutes
+  }
+
   if run > @run { fail later_run() }
   if run < @run { return self }
   if @state != :running {

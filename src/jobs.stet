@@ -6,7 +6,7 @@ import server/db { Tx }
 import server/http { Created, SignedIn }
 import server/verbs { Verbs }
 import ./access { Caller, Scheduler }
-import ./group { TooMuchHeld }
+import ./group { Group, TooMuchHeld }
 import ./history
 import ./job { Figures, Job, JobId, JobView, Run }
 import ./timeline { Turn }
@@ -127,6 +127,14 @@ fn finish_job(scheduler: Scheduler, edit tx: Tx, id: JobId, sent: Finish) -> Job
   finished.view()
 }
 
+spec fn hold_was_saved(line: [Group], at: Int, gained: Int) -> Bool {
+  own_gained = if at == line.size - 1 { gained } else { 0 }
+  any group.save(_, _, was, saved) returned _ {
+    line.get(at) == was
+      and saved.holds() == (was.held_minutes + gained, was.own_held_minutes + own_gained)
+  }
+}
+
 // Every change to a job goes through here, so that its history and its groups keep in step with it.
 fn save_change(
   scheduler: Scheduler,
@@ -136,6 +144,15 @@ fn save_change(
   changed: Job,
   charge: Charge? = none,
 ) {
+  // If the job's hold changes, its group and each one above it is saved with just that change.
+  spec gained = changed.held_minutes() - known.held_minutes()
+  claim before group.holding(_, change) { change == gained }
+  claim if succeeds and gained != 0 {
+    any group.lineage(_, id) returned line {
+      id == known.group_id and every at in 0..line.size { hold_was_saved(line, at, gained) }
+    }
+  }
+
   tx.save(access.jobs_to_change(scheduler, turn), known, changed)
   if changed.run != known.run { history.keep_wait(edit tx, turn, known) }
 
@@ -153,5 +170,9 @@ fn save_change(
     }
   }
 
-  for at, was in lineage { group.save(edit tx, turn, was, updated[at]) }
+  for at, was in lineage {
+    invariant every done in 0..at { hold_was_saved(lineage, done, gained) }
+
+    group.save(edit tx, turn, was, updated[at])
+  }
 }

@@ -58,6 +58,18 @@ claim before group.save(_, _, was, changed) inside db.change {
   }
 }
 
+// Holds only change along with a job, and `save_change` claims that it keeps the two in step.
+claim never uses access.jobs_to_change except [jobs.find_or_add, jobs.save_change]
+claim never uses group.holding except [jobs.save_change]
+
+claim before group.save(_, _, was, changed) inside db.change {
+  changed.holds() == was.holds() or any group.holding(line, _) returned held {
+    any at, listed in line {
+      listed == was and at < held.size and held[at].holds() == changed.holds()
+    }
+  }
+}
+
 // A new sibling would dilute a group's share, so it takes the same rights as changing that.
 claim before groups.insert_group(_, _, new, _) inside db.change {
   timeline.take_turn returned _ and after timeline.take_turn(_) returned _ {

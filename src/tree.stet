@@ -54,7 +54,10 @@ pub fn Tree.outranks(self, node: Int, sibling: Int) -> Bool {
   claim if @standing(sibling).beats(@standing(node)) { not result }
 
   // Between equal standings, the older wins.
-  claim if @standing(node) == @standing(sibling) { result == (node < sibling) }
+  claim if @standing(node).load() == @standing(sibling).load()
+      and @standing(node).shares == @standing(sibling).shares {
+    result == (node < sibling)
+  }
 
   (ours, theirs) = (@standing(node), @standing(sibling))
   ours.beats(theirs) or (not theirs.beats(ours) and node < sibling)

@@ -2,7 +2,7 @@
 
 An HTTP service on Postgres that ranks a cluster's waiting jobs by comparing use with entitlement at every level of a tree of groups.
 
-It walks down from the whole cluster, and among siblings takes first the one with the fewest *faded minutes* per share. Those are its finished jobs' processor minutes, halved each Monday. One group's own jobs go oldest first. For any two jobs, it names the level that separated them, even after they've run. NOTES.md has the finer rules.
+It walks down from the whole cluster, and among siblings takes first the one with the fewest faded plus held minutes per share. *Faded minutes* are its finished jobs' processor minutes, halved each Monday. *Held minutes* are what its running jobs asked for: each one's processors times its time limit. One group's own jobs go oldest first. For any two jobs, it names the level that separated them, even after they've run. NOTES.md has the finer rules.
 
 ## Running it
 
@@ -27,6 +27,19 @@ The last reply's `explanation` is:
 
 > Job 102 ranked ahead of job 101 at level 1, within Cluster: Arts (0.00 faded minutes on 40 shares) had used less per share than Science (900.00 faded minutes on 60 shares).
 
+### For an administrator
+
+- **Keep the database's clock from running far ahead.** After one write, the service's time stays there until the clock catches up, and finished jobs count as posted that late. If it's a year ahead, they weigh nothing for most of that year, and the queue goes by holds and shares alone.
+- **A lower `GROUPS_PER_HEAD` bounds how much one head's nesting can slow everyone.** All writes wait while a job is charged or its hold changes, at about 0.4 ms a level. So at the bottom of 1,000 nested groups, each start, requeue or finish can hold them up for 0.4 s.
+- **To upgrade from a build without holds, stop all of its copies first.** It won't start on that database again. The jobs that are there have no figures, and are in run 1.
+
+### For a scheduler
+
+- Submit each job with its `processors` and `time_limit_minutes`, or it holds nothing while it runs.
+- **Read the queue again after each start.** Waiting jobs hold nothing, so one reading puts all of the leading group's jobs first, and a start can change which group leads.
+- When a job is preempted, requeue it. That ends its hold, and it waits in its original place with its `run` one higher. Give that as `?run=` in its next start and requeue, since a report for an earlier run gets 200 and changes nothing.
+- Finish a job once, with the minutes of all its runs. That goes for one that's canceled after a requeue too.
+
 ## Routes
 
 Each takes a bearer token, apart from `GET /healthz`. Anyone who has one may read, and administrators may do everything. Group 1 is the whole cluster. A `?` marks a field that may be left out.
@@ -35,27 +48,29 @@ Each takes a bearer token, apart from `GET /healthz`. Anyone who has one may rea
 |-|-|-|
 | `GET /queue` | | The waiting jobs in order, or with `limit` the first few |
 | `GET /comparison?a=&b=` | | Why one job ranked ahead of the other (below) |
-| `GET /groups`, `/groups/:id` | | Shares, `processor_minutes` and `faded_minutes`. `parent_id` lists one group's subgroups |
+| `GET /groups`, `/groups/:id` | | Shares, `processor_minutes`, `faded_minutes` and `held_minutes`. `parent_id` lists one group's subgroups |
 | `POST /groups` | The parent's head, or one above | `parent_id`, `name`, `shares`, `own_shares?`, `head_id?` |
 | `PATCH /groups/:id` | Its head, or one above | `name?`, `own_shares?` |
 | | Only a head above it | `shares?`, `head_id?` |
-| `GET /jobs/:id` | | Its state and times |
-| `POST /jobs` | Scheduler | `id`, `group_id` |
-| `POST /jobs/:id/start`, `/jobs/:id/cancel` | Scheduler | Takes it out of the queue |
+| `GET /jobs/:id` | | Its state, `run`, figures and times |
+| `POST /jobs` | Scheduler | `id`, `group_id`, and both or neither of `processors` and `time_limit_minutes` |
+| `POST /jobs/:id/start?run=` | Scheduler | Takes it out of the queue, and begins its hold. `run` is 1 if it's left out |
+| `POST /jobs/:id/requeue?run=` | Scheduler | Ends that run and its hold, and puts it back in the queue |
+| `POST /jobs/:id/cancel` | Scheduler | Takes it out of the queue |
 | `POST /jobs/:id/finish` | Scheduler | `group_id`, `processor_minutes`, `finished_at` |
 | `GET /accounts` | | Ids, names and roles |
 | `POST /accounts` | Administrator | `name`, and a `role` of `researcher`, `scheduler` or `administrator` |
 | `POST /accounts/:id/token` | Administrator | A new `token` |
 
-Shares are whole numbers from 1 to 10^9, and only matter between siblings. `own_shares`, which starts at 1, is what a group's own jobs have against its subgroups. The scheduler's reports are all safe to repeat. Groups and accounts come in pages of up to 1,000: pass a page's `next` as `after`.
+Shares are whole numbers from 1 to 10^9, and only matter between siblings. `own_shares`, which starts at 1, is what a group's own jobs have against its subgroups. A job's two figures are whole numbers from 1, with a product of 10^10 at most, and a start gets 409 if the cluster would then hold more than 10^13. The scheduler's reports are all safe to repeat. Groups and accounts come in pages of up to 1,000: pass a page's `next` as `after`.
 
-A comparison is about the last queue that had both jobs, so it stays the same once either has started. It has:
+A comparison is about the last queue that had both jobs, in any of their runs. So once either has started, it stays the same unless they wait together again. It has:
 
 - `level`: the lowest group that has both jobs, and the `depth` at which they part, where faculties are at 1.
 - `ahead`: the id of the job that ranked ahead.
 - `reason`: `less_use_per_share`, `more_shares`, `older_sibling` or `submitted_first`. If no queue had both, it's `never_waited_together`, `ahead` is null, and the figures are from when the later job arrived.
-- `a` and `b`: each job, with the group that stood for it at that level, and that group's shares and faded minutes at the time `as_of`.
-- `started_out_of_turn`: whether the scheduler reported that it started the other job first anyway, as in backfilling.
+- `a` and `b`: each job, with the group that stood for it at that level, and that group's shares, faded minutes and held minutes at the time `as_of`.
+- `started_out_of_turn`: whether that queue ended with the reported start of the job that was behind, as in backfilling.
 
 ## What's proved
 
@@ -64,15 +79,16 @@ A proof can't see what a SQL statement does, so each of these starts from the ro
 **The queue** (`Ranking.queue`, against the order in src/fair_order.stet)
 
 - It has each waiting job that was read, once, and nothing else.
-- If a group outranks its sibling, all of its jobs are ahead of all of the sibling's. A group's own jobs count as a sibling of its subgroups, with its `own_shares`.
-- Of two siblings, the one with less faded use per share outranks the other, with no rounding in the comparison. A tie goes to more shares, and then to the older.
+- If a group outranks its sibling, all of its jobs are ahead of all of the sibling's. A group's own jobs count as a sibling of its subgroups, with their own use and holds, and its `own_shares`.
+- Of two siblings, the one with fewer faded plus held minutes per share outranks the other, with no rounding in the comparison. A tie goes to more shares, and then to the older.
 - One group's jobs go oldest first.
 - If a group's jobs are behind a sibling's, adding subgroups and waiting jobs leaves all of them behind, including the new ones.
 
 **A comparison** (`Occasion.new`, `Comparison.new` and `ranking.separate`)
 
-- It picks the last point at which both jobs were waiting, and `as_of` is that time. It says `never_waited_together` exactly when there's no such point.
-- Its `level`, `ahead` and `reason`, and each side's group, shares and faded use, are true of the groups that were read for that point.
+- Among the waits that were read for the two jobs, however many, it picks the last point at which both were waiting, and `as_of` is that time. It says `never_waited_together` exactly when there's no such point.
+- Its `level`, `ahead` and `reason`, and each side's group, shares, faded use and held minutes, are true of the groups that were read for that point.
+- `started_out_of_turn` is true exactly when the job that was behind ended its wait at that point, by starting.
 - It reads only the groups above its two jobs, and still puts the same job ahead as any queue does that has both jobs and those groups, in that week.
 
 **A charge** (`Finish.charge`, `group.charged` and src/usage.stet)
@@ -81,6 +97,19 @@ A proof can't see what a SQL statement does, so each of these starts from the ro
 - A job costs a group the same standing wherever beneath it the job ran.
 - A job's week is that of its `finished_at`, or the present week if that's earlier.
 - A job that's posted in the week it finished counts in full, and a late one adds what it would have faded to. Faded use halves each Monday at 00:00 UTC, rounded down.
+
+**A hold** (src/job.stet, `group.holding` and `jobs.save_change`)
+
+- A running job holds its processors times its time limit. Any other job, or one with no figures, holds nothing.
+- When a change to a job alters its hold, each group in the line that was read for it is saved with exactly that difference, and just the last one's own holds change. No route changes a group's holds in any other way.
+- `group.holding` refuses a change exactly when a group would hold more than 10^13, so it never refuses to end a hold.
+- A running job costs a group the same standing wherever beneath it the job is.
+
+**A run** (`Job.started` and `Job.requeued`)
+
+- A start or a requeue for an earlier run leaves the job as it is, and so does a second start in one run. One for a later run is refused.
+- Otherwise a start is accepted exactly when the job is waiting, and a requeue exactly when it's running.
+- A requeue leaves the job waiting in its next run, with no `started_at`, and with the same age and minutes.
 
 **Who may change a group** (the top of src/main.stet, for every route)
 
@@ -98,15 +127,18 @@ Those four rely on src/access.stet to identify the caller, and to have no way to
 ## What's checked at run time
 
 - At every commit, Postgres checks that a changed group's minutes are its own plus its subgroups', that its own have grown by exactly the job that finished, and that no finished job is changed or deleted.
+- It also checks that a changed group's held minutes are its own plus its subgroups', and that when a job is changed, its group's own holds change by exactly as much as the job's did.
+- Each comparison checks that a job has as many waits as runs, and that they're in order.
 - Each queue and comparison checks that its groups and jobs came oldest first, and that no job's group or group's parent is missing.
 - Each line of groups that's read for a charge, a permission or a comparison is checked to run unbroken from the whole cluster down to its group.
 
 ## What's only tested
 
-- Loading and saving rows, including a group's earlier versions, and the routes' passing them to the proved functions. Random histories are compared with a plain model: each queue, the totals, and each comparison's winner, reason, level and figures, even after its jobs have left the queue.
-- The words of each `explanation` and that its figures bear it out, `started_out_of_turn`, the time that's picked for jobs that never waited together, showing faded use as minutes, and the queue's `limit`.
-- How a job goes from one state to another.
+- Loading and saving rows, including a group's earlier versions and a job's waits, and the routes' passing them to the proved functions. Random histories are compared with a plain model: each queue, the totals, the holds, and each comparison's winner, reason, level, figures and `started_out_of_turn`, even after its jobs have left the queue or gone back.
+- The words of each `explanation` and that its figures bear it out, the time that's picked for jobs that never waited together, showing faded use as minutes, and the queue's `limit`.
+- Submitting, canceling and finishing a job, and which figures a submission may have.
+- That a database from before holds and runs keeps its queue, totals and comparisons.
 - Signing in, who may report jobs and manage accounts, and that a change which is allowed is accepted.
-- That writes take turns. A job is charged once despite repeats, races, crashes and lost replies, and with two copies running. A head who is being replaced changes shares before that, or not at all, and likewise for a write whose token is being replaced.
+- That writes take turns. A job is charged once, and each of its holds begins and ends once, despite repeats, races, crashes and lost replies, and with two copies running. A head who is being replaced changes shares before that, or not at all, and likewise for a write whose token is being replaced.
 - That time stands still if the clock is set back.
-- Size. On four cores, with 20,000 groups, a queue of 200,000 jobs took 0.6 s and one of a million 2.5 s. Finishing a faculty's job took about 12 ms, and one 10,000 levels down 4 to 5 s. Writes take turns, so others wait for that. Reading a line of groups takes a few rows a level. slow/long_queue.sh, which is run by hand, tries two million jobs with the longest ids, in about 1 GB of memory.
+- Size. On four cores, with 20,000 groups, a queue of 200,000 jobs took 0.6 s and one of a million about 3 s. Finishing a faculty's job took about 20 ms, and one 10,000 levels down 4 to 5 s. Starting or requeuing a job that has figures takes about as long. Writes take turns, so others wait for that. A comparison reads all of both jobs' waits, which took 0.2 s for 100,000 runs each. Reading a line of groups takes a few rows a level. slow/long_queue.sh, which is run by hand, tries two million jobs with the longest ids, in about 1 GB of memory.

@@ -139,8 +139,8 @@ fn check_head(edit tx: Tx, head_id: Int?) {
   }
 }
 
-// Other writes wait while a job is charged, for about half a millisecond at each level. So one head
-// can't add groups without end.
+// Other writes wait while a job is charged or its hold changes, for about half a millisecond at
+// each level. So one head can't add groups without end.
 pub data Quota { groups_per_head: Int }
 
 fn check_quota(edit tx: Tx, caller: SignedIn<Caller>) {

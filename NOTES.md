@@ -3,8 +3,7 @@
 ## Open questions
 Each has the answer that the service gives today.
 
-- **May a job be canceled after it has gone back?** Yes, like any waiting job. Its earlier runs are then only charged if the scheduler also reports its finish.
-- **Is a null `processors` or `time_limit_minutes` the same as leaving it out?** Yes, since that's how a job shows that it has no figures. So two nulls are accepted, and one beside a number gets 400.
+- **Does a later mark change the explanation of a queue that's past?** No, because of rule 6. The reason goes by the marks that the two jobs had in the last queue that had both, so two that never waited together still compare as `never_waited_together`. Each side's `job` is shown as it is now, so its `urgent` may differ from the mark that decided.
 
 ## Rules that must always hold
 1. If my group outranks its sibling, all of our waiting jobs are ahead of all of theirs.
@@ -16,6 +15,8 @@ Each has the answer that the service gives today.
 7. Nobody changes a group's shares but an administrator or the head of a group above it.
 8. Once an account has been given a new token, nothing more is saved with its last one.
 9. A group's held minutes are exactly those of the running jobs in and beneath it, however reports are repeated, delayed or raced.
+10. Of one group's waiting jobs, the urgent ones come first, and each kind goes oldest first.
+11. Nobody changes a job's mark but an administrator, or the head of its group or of one above it.
 
 ## Other rules
 
@@ -25,13 +26,16 @@ Each has the answer that the service gives today.
 - A running job holds its processors times its time limit, or 0 if it has no figures. A hold never fades or lapses. It ends when the job finishes or goes back.
 - A group that has subgroups may also have jobs of its own. Together they compete with its subgroups as one more sibling, which has their use, their holds and the group's `own_shares`.
 - A tie goes to the sibling with more shares, and then to the older one. A group's own jobs count as older than its subgroups. What's inside the siblings is never looked at.
+- A mark only orders a group's own jobs, and changes no group's figures. An urgent job's age is that of its submission, whenever it was marked.
 - A new subgroup starts with no use, so it goes ahead of its busier siblings. That lets a head reorder jobs inside their own group, but never outside it.
 
 ### Jobs
 - A job's id is 1 to 100 letters, digits or `_-.:`, and doesn't begin with a dot. It's never reused for another job.
-- A job has both `processors` and `time_limit_minutes`, or neither, and they never change. Submitting it again with other figures gets 409, even if it was canceled. Once it has finished they're ignored, as its finish may have overtaken its submission.
+- A job has both `processors` and `time_limit_minutes`, or neither, and they never change. A null figure is the same as leaving it out. Submitting it again with other figures gets 409, even if it was canceled. Once it has finished they're ignored, as its finish may have overtaken its submission.
 - Only a waiting job can be started or canceled, and only a running one can go back. Any job can be finished, even one that was canceled or never queued.
-- A job that goes back is charged nothing, begins its next run, and takes its original place among its group's jobs.
+- A job that goes back is charged nothing, begins its next run, and keeps its age and its mark. It may be canceled like any waiting job, and its earlier runs are then only charged if the scheduler also reports its finish.
+- A job begins as not urgent, and only marking changes that. There's no limit on marks. A canceled or finished job keeps its mark, and marking it gets 409, even with the mark that it has.
+- A mark is refused for an unknown job first (404), then for its caller (403), its body (400) and the job's state (409). A body without `urgent` gets 400.
 - A start or a requeue for an earlier run changes nothing, and one for a later run gets 409. A cancel or a finish is for the whole job, whichever run it's in.
 - A job has 0 to 10^10 processor minutes, and the whole cluster's total stops at 10^14. A job holds up to 10^10, and the whole cluster up to 10^13.
 - `finished_at` may be up to five minutes ahead of the database's clock, and then counts in the present week. One that's later, or before 1970, is refused.

@@ -131,6 +131,9 @@ pub fn jobs() -> sql.Rows<Jobs> { Jobs.rows().read_only() }
 
 pub fn jobs_to_change(_: Scheduler, _: Turn) -> sql.Writable<Jobs, sql.Everyone> { Jobs.rows() }
 
+// A head needs no role to mark a job. The claims in main.stet say what may be saved through this.
+pub fn jobs_to_mark(_: Turn) -> sql.Writable<Jobs, sql.Everyone> { Jobs.rows() }
+
 pub type Waits {}
 Waits is tables.Shared { name = "earlier_wait" }
 

@@ -40,6 +40,7 @@ test "someone who has been shut out saves nothing by a request that was already 
       ("POST", "/groups", `{"parent_id":1,"name":"Mine","shares":9}`),
       ("PATCH", "/groups/2", `{"shares":9}`),
       ("POST", "/jobs", `{"id":"new","group_id":2}`),
+      ("PATCH", "/jobs/waiting", `{"urgent":true}`),
       ("POST", "/jobs/waiting/start", `{}`),
       ("POST", "/jobs/running/requeue", `{}`),
       ("POST", "/jobs/waiting/cancel", `{}`),
@@ -61,6 +62,7 @@ test "someone who has been shut out saves nothing by a request that was already 
     }
 
     expect admin().get("/jobs/waiting").text_at("state") == "waiting"
+    expect not scene.is_urgent("waiting")
     expect admin().get("/groups/{lab}").int_at("shares") == 1
   })
 }

@@ -200,5 +200,6 @@ pub Migrations is db.Schema {
           primary key (job_id, run))
         """,
     ),
+    db.step("add_job_urgent", "alter table job add urgent boolean not null default false"),
   ]
 }

@@ -43,6 +43,7 @@ pub data Job is Row {
   state: State,
   figures: Figures,
   run: Run = 1,
+  urgent: Bool = false,
 
   // The turn in which the service first heard of it.
   arrived_revision: Int,
@@ -149,6 +150,14 @@ pub fn Job.finished(self, minutes: Minutes, finished_at: Moment, turn: Turn) -> 
   Job { ..@moved_to(:finished, turn), minutes, finished_at, charged_revision: turn.revision }
 }
 
+pub fn Job.marked(self, urgent: Bool) -> Job {
+  if @state is :canceled | :finished {
+    fail error.conflict("That job has been canceled or has finished.", code: "job_ended")
+  }
+
+  Job { ..self, urgent }
+}
+
 fn Job.moved_to(self, state: State, turn: Turn) -> Job {
   if @state != :waiting { return Job { ..self, state } }
   Job { ..self, state, left_revision: turn.revision, left_at: turn.at }
@@ -174,6 +183,7 @@ pub data JobView {
   group_id: Int,
   state: State,
   run: Int,
+  urgent: Bool,
   processors: Int?,
   time_limit_minutes: Int?,
   arrived_at: Moment,
@@ -193,6 +203,7 @@ pub fn Job.view(self) -> JobView {
     group_id: @group_id,
     state: @state,
     run: @run,
+    urgent: @urgent,
     processors: @figures.processors,
     time_limit_minutes: @figures.time_limit_minutes,
     arrived_at: @arrived_at,

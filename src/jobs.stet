@@ -135,7 +135,7 @@ spec fn hold_was_saved(line: [Group], at: Int, gained: Int) -> Bool {
   }
 }
 
-// Every change to a job goes through here, so that its history and its groups keep in step with it.
+// Every report's change goes through here, so that the job's history and groups keep in step.
 fn save_change(
   scheduler: Scheduler,
   edit tx: Tx,

@@ -15,6 +15,7 @@ import ./database
 import ./group { Group }
 import ./groups
 import ./jobs
+import ./marks
 import ./queue
 import ./timeline
 
@@ -87,6 +88,7 @@ fn add_routes(edit router: http.Router<Caller>) {
   accounts.add_routes(edit router)
   groups.add_routes(edit router)
   jobs.add_routes(edit router)
+  marks.add_routes(edit router)
   queue.add_routes(edit router)
   comparison.add_routes(edit router)
   router.health("/healthz", () => true)

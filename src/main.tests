@@ -153,13 +153,16 @@ fn set_up_head(name: Str) -> Customer {
   _ = scene.post_group(head.client, faculty, "{name}'s lab", 1)
   _ = head.client.patch("/groups/{faculty}", `{"own_shares":2}`)
   for job in ["a", "b"] { submit("{name}-{job}", faculty, (2, 30)) }
+  submit("{name}-above", cluster)
+  _ = scene.patch_mark(head.client, "{name}-b", true)
   _ = head.client.get("/jobs/{name}-a")
   _ = head.client.get("/comparison?a={name}-a&b={name}-b")
   Customer {
     people: [head.client],
     never_changes: [
       ([head.client], "select id, shares, head_id from share_group where parent_id = 1"),
-      ([head.client], "select * from job"),
+      ([head.client], "select (to_jsonb(job) - 'urgent')::text from job"),
+      ([head.client], "select id, urgent from job where group_id <> {faculty}"),
       ([head.client], "select id, role, token_hash::text from account"),
     ],
     staff: [admin()],
@@ -168,7 +171,7 @@ fn set_up_head(name: Str) -> Customer {
 }
 
 // This finds each route by itself, including any that are added later.
-test "no route lets a head change their faculty's shares, a job or an account" {
+test "no route lets a head change their faculty's shares, an account, or a job but to mark their own" {
   set_time_limit(5m)
   access_test.run(with_server, set_up_head, [:shared("/*")], read_rows: test_db.rows)
 }

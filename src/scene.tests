@@ -74,6 +74,16 @@ pub fn launch(id: Str, run: Int = 1) { expect post_run(id, "start", run).status(
 
 pub fn requeue(id: Str, run: Int = 1) { expect post_run(id, "requeue", run).status() == 200 }
 
+pub fn patch_mark(by: TestClient, id: Str, urgent: Bool) -> Reply {
+  by.patch("/jobs/{id}", json.object().put("urgent", urgent).finish())
+}
+
+pub fn mark(id: Str, urgent: Bool = true) { expect patch_mark(admin(), id, urgent).status() == 204 }
+
+pub fn is_urgent(id: Str) -> Bool {
+  json.decode<Bool>(admin().get("/jobs/{id}").json_at("urgent"))
+}
+
 pub fn held_by(groups: [Int]) -> List<Int> {
   groups.map(id => admin().get("/groups/{id}").int_at("held_minutes"))
 }

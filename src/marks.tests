@@ -1,0 +1,93 @@
+import keys
+import server/scenarios { anonymous }
+import ./scene {
+  add_group, add_person, admin, cluster, finish, is_urgent, launch, mark, patch_mark, submit,
+  with_server,
+}
+
+with scenarios
+with Keys, keys.KeyChecks = scene.secrets()
+
+test "a job is marked by an administrator, or the head of its group or of one above it" {
+  with_server(() => {
+    (dean, physicist, biologist) = (add_person("dean"), add_person("ann"), add_person("bo"))
+    science = add_group(cluster, "Science", head_id: dean.id)
+    physics = add_group(science, "Physics", head_id: physicist.id)
+    _ = add_group(science, "Biology", head_id: biologist.id)
+    submit("p", physics)
+    submit("s", science)
+    for allowed in [admin(), dean.client, physicist.client] {
+      for urgent in [false, true, true] {
+        expect patch_mark(allowed, "p", urgent).status() == 204 and is_urgent("p") == urgent
+      }
+    }
+
+    for other in [biologist, add_person("researcher"), add_person("slurm", "scheduler")] {
+      for urgent in [false, true] { expect patch_mark(other.client, "p", urgent).status() == 403 }
+      expect other.client.patch("/jobs/p", `{"urgent":"yes"}`).status() == 403
+    }
+
+    expect patch_mark(anonymous(), "p", false).status() == 401 and is_urgent("p")
+    expect patch_mark(physicist.client, "s", true).status() == 403 and not is_urgent("s")
+  })
+}
+
+test "a mark is true or false, and nothing else sets one" {
+  with_server(() => {
+    submit("x", add_group(cluster, "Lab"))
+    mark("x", each(false, true))
+    before = admin().get("/jobs/x").body
+    for body in [
+      `{"urgent":"yes"}`,
+      `{"urgent":null}`,
+      `{"urgent":1}`,
+      `{"urgent":true,"group_id":1}`,
+      `{"urgent":false,"state":"running"}`,
+      `{}`,
+    ] {
+      expect admin().patch("/jobs/x", body).status() == 400
+      expect admin().get("/jobs/x").body == before
+    }
+
+    expect admin().post("/jobs", `{"id":"y","group_id":1,"urgent":true}`).status() == 400
+  })
+}
+
+test "only a waiting or running job can be marked, and one that has ended keeps its mark" {
+  with_server(() => {
+    expect patch_mark(admin(), "unknown", true).status() == 404
+    was_urgent = each(false, true)
+    for id in ["canceled", "finished"] {
+      submit(id, cluster)
+      mark(id, was_urgent)
+    }
+
+    _ = admin().post("/jobs/canceled/cancel", "")
+    launch("finished")
+    finish("finished", cluster, 1)
+    for id in ["canceled", "finished"] {
+      for urgent in [false, true] {
+        reply = patch_mark(admin(), id, urgent)
+        expect reply.status() == 409 and reply.text_at("code") == "job_ended"
+        expect is_urgent(id) == was_urgent
+      }
+    }
+  })
+}
+
+test "a mark leaves a job running, and lasts through a requeue, a submission and a start" {
+  with_server(() => {
+    lab = add_group(cluster, "Lab")
+    submit("x", lab)
+    submit("y", lab, (10, 100))
+    launch("y")
+    mark("y")
+    expect admin().get("/jobs/y").text_at("state") == "running" and scene.held_by([lab]) == [1000]
+
+    back = scene.post_run("y", "requeue", 1)
+    expect back.text_at("state") == "waiting" and back.int_at("run") == 2
+    expect back.json_at("urgent") == "true"
+    expect scene.post_job("y", lab, (10, 100)).body == back.body
+    expect scene.post_run("y", "start", 2).json_at("urgent") == "true"
+  })
+}

@@ -140,3 +140,10 @@ Waits is tables.Shared { name = "earlier_wait" }
 pub fn waits() -> sql.Rows<Waits> { Waits.rows().read_only() }
 
 pub fn waits_to_add(_: Turn) -> sql.Writable<Waits, sql.Everyone> { Waits.rows() }
+
+pub type Marks {}
+Marks is tables.Shared { name = "earlier_mark" }
+
+pub fn marks() -> sql.Rows<Marks> { Marks.rows().read_only() }
+
+pub fn marks_to_add(_: Turn) -> sql.Writable<Marks, sql.Everyone> { Marks.rows() }

@@ -8,6 +8,7 @@ import ./access { Caller }
 import ./group { Group }
 import ./history { History }
 import ./job { Job, JobId, JobView }
+import ./marks
 import ./ranking { Branch, Separation, Waiting }
 import ./timeline { Instant }
 import ./usage
@@ -21,6 +22,7 @@ type Reason =
   | less_use_per_share
   | more_shares
   | older_sibling
+  | urgent
   | submitted_first
   | never_waited_together
 
@@ -61,8 +63,18 @@ fn compare(_: SignedIn<Caller>, edit tx: Tx, pair: Pair) -> Comparison {
   var above = group.lineage(edit tx, a.group_id) + group.lineage(edit tx, b.group_id)
   above.sort_by_int(listed => listed.id)
   above.dedup()
-  Comparison(a, b, group.as_of(edit tx, above, occasion.when.revision), occasion)
+
+  revision = occasion.when.revision
+  Comparison(
+    Compared { job: a, was_urgent: marks.was_urgent(edit tx, a, revision) },
+    Compared { job: b, was_urgent: marks.was_urgent(edit tx, b, revision) },
+    group.as_of(edit tx, above, revision),
+    occasion,
+  )
 }
+
+// A job as it is now, and the mark that it had on the occasion that's explained.
+data Compared { job: Job, was_urgent: Bool }
 
 // The point in history that a comparison is about.
 data Occasion {
@@ -138,7 +150,10 @@ spec fn Reason.is_true_of(self, ahead: Branch, behind: Branch) -> Bool {
     :older_sibling => ours.load() == theirs.load()
       and ours.shares == theirs.shares
       and ahead.group.id < behind.group.id
-    :submitted_first => ahead.is_own_jobs and behind.is_own_jobs
+    :urgent =>
+      ahead.is_own_jobs and behind.is_own_jobs and ahead.job_is_urgent and not behind.job_is_urgent
+    :submitted_first =>
+      ahead.is_own_jobs and behind.is_own_jobs and ahead.job_is_urgent == behind.job_is_urgent
     :never_waited_together => true
   }
 }
@@ -153,15 +168,15 @@ spec fn Comparison.reports(self, found: Separation, first: Side, second: Side) -
 }
 
 // `groups` has those above the two jobs, as they were on that occasion.
-fn Comparison.new(a: Job, b: Job, groups: [Group], occasion: Occasion) -> Comparison {
-  require a.id != b.id
+fn Comparison.new(a: Compared, b: Compared, groups: [Group], occasion: Occasion) -> Comparison {
+  require a.job.id != b.job.id
   spec job_a = as_waiting(a)
   spec job_b = as_waiting(b)
   spec week = usage.week_of(occasion.when.at)
   claim result.as_of == occasion.when.at
   claim (result.reason != :never_waited_together) == occasion.waited_together
-  claim if result.ahead == a.id { result.started_out_of_turn == occasion.b_started }
-  claim if result.ahead == b.id { result.started_out_of_turn == occasion.a_started }
+  claim if result.ahead == a.job.id { result.started_out_of_turn == occasion.b_started }
+  claim if result.ahead == b.job.id { result.started_out_of_turn == occasion.a_started }
   claim if result.started_out_of_turn { occasion.a_started or occasion.b_started }
 
   // Its level, sides, winner and reason are true of those groups in that week.
@@ -171,10 +186,10 @@ fn Comparison.new(a: Job, b: Job, groups: [Group], occasion: Occasion) -> Compar
   }
 
   Occasion { when, waited_together, a_started, b_started } = occasion
-  (older, newer) = if a.arrived_revision < b.arrived_revision { (a, b) } else { (b, a) }
+  (older, newer) = if a.job.arrived_revision < b.job.arrived_revision { (a, b) } else { (b, a) }
   found = ranking.separate(groups, as_waiting(older), as_waiting(newer), when.week())
 
-  started_out_of_turn = if found.behind.job_id == a.id { a_started } else { b_started }
+  started_out_of_turn = if found.behind.job_id == a.job.id { a_started } else { b_started }
   reason = if waited_together { reason_for(found) } else { Reason.never_waited_together }
   var explanation = explain(found, reason)
   if started_out_of_turn {
@@ -188,13 +203,14 @@ fn Comparison.new(a: Job, b: Job, groups: [Group], occasion: Occasion) -> Compar
     level: Level { depth: found.depth, within_id: found.within.id, within_name: found.within.name },
     started_out_of_turn,
     as_of: when.at,
-    a: side_of(a, found),
-    b: side_of(b, found),
+    a: side_of(a.job, found),
+    b: side_of(b.job, found),
   }
 }
 
-fn as_waiting(known: Job) -> Waiting {
-  Waiting { id: known.id, group_id: known.group_id, arrived_revision: known.arrived_revision }
+fn as_waiting(compared: Compared) -> Waiting {
+  Job { id, group_id, arrived_revision, .. } = compared.job
+  Waiting { id, group_id, arrived_revision, urgent: compared.was_urgent }
 }
 
 fn side_of(shown: Job, found: Separation) -> Side {
@@ -211,7 +227,10 @@ fn side_of(shown: Job, found: Separation) -> Side {
 }
 
 fn reason_for(found: Separation) -> Reason {
-  if found.ahead.is_own_jobs and found.behind.is_own_jobs { return :submitted_first }
+  if found.ahead.is_own_jobs and found.behind.is_own_jobs {
+    if found.ahead.job_is_urgent != found.behind.job_is_urgent { return :urgent }
+    return :submitted_first
+  }
 
   match standing.ground(found.ahead.standing, found.behind.standing) {
     :less_use_per_share => :less_use_per_share
@@ -231,6 +250,7 @@ fn explain(found: Separation, reason: Reason) -> Text {
     :less_use_per_share => "{ahead} had used less per share than {behind}"
     :more_shares => "{tie}, and a tie goes to more shares"
     :older_sibling => "{tie}, and between equal shares a tie goes to the older"
+    :urgent => "both are that group's own jobs, and it was marked urgent"
     :submitted_first => "both are that group's own jobs, and it was submitted first"
   }
 

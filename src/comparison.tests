@@ -1,6 +1,6 @@
 import keys
 import server/scenarios { Reply }
-import ./scene { add_group, admin, cluster, finish, launch, requeue, submit, with_server }
+import ./scene { add_group, admin, cluster, finish, launch, mark, requeue, submit, with_server }
 
 with scenarios
 with Keys, keys.KeyChecks = scene.secrets()
@@ -261,6 +261,81 @@ test "a side that holds minutes can tie with one that has used them" {
   })
 }
 
+test "urgent jobs go first in their group, and each kind goes oldest first" {
+  with_server(() => {
+    head = scene.add_person("head")
+    lab = add_group(cluster, "Lab", head_id: head.id)
+    for id in ["x", "y", "z"] { expect scene.post_job(id, lab).json_at("urgent") == "false" }
+
+    expect scene.patch_mark(head.client, "z", true).status() == 204 and scene.is_urgent("z")
+    expect scene.queue_order() == "z x y" and verdict("x", "z") == "z urgent 2 Lab"
+    expect ask("x", "z").text_at("explanation")
+      == "Job z ranked ahead of job x at level 2, within Lab: both are that group's own jobs, and "
+        + "it was marked urgent."
+
+    for id in ["y", "z"] {
+      expect scene.patch_mark(head.client, id, true).status() == 204
+    }
+
+    expect scene.queue_order() == "y z x" and verdict("y", "z") == "y submitted_first 2 Lab"
+    expect scene.patch_mark(head.client, "y", false).status() == 204
+    expect scene.queue_order() == "z x y"
+    expect scene.patch_mark(head.client, "z", false).status() == 204
+    expect scene.queue_order() == "x y z" and verdict("x", "z") == "x submitted_first 2 Lab"
+
+    // The mark is the reason even if the job is also the older.
+    mark("x")
+    expect verdict("x", "z") == "x urgent 2 Lab"
+  })
+}
+
+test "a mark moves a job past none of another group's, and changes no figures" {
+  with_server(() => {
+    (science, arts) = (add_group(cluster, "Science", 60), add_group(cluster, "Arts", 40))
+    finish("s0", science, 600)
+    finish("a0", arts, 200)
+    for (id, faculty) in [("s1", science), ("s2", science), ("a1", arts), ("a2", arts)] {
+      submit(id, faculty)
+    }
+
+    mark("s2")
+    expect scene.queue_order() == "a1 a2 s2 s1"
+    expect verdict("a2", "s2") == "a2 less_use_per_share 1 Cluster"
+    expect admin().get("/queue").json_at("jobs.2") == `{"id":"s2","group_id":2}`
+    shown = admin().get("/groups/{science}")
+    fields = ["processor_minutes", "faded_minutes", "held_minutes"]
+    expect fields.map(field => shown.json_at(field)).join(" ") == "600 600 0"
+
+    // Nor does it pass those of its own subgroup.
+    submit("p", add_group(science, "Physics"))
+    expect scene.queue_order() == "a1 a2 p s2 s1"
+    expect verdict("p", "s2") == "p less_use_per_share 2 Science"
+  })
+}
+
+test "a start is explained by the marks at the time, whatever they are since" {
+  with_server(() => {
+    for id in ["x", "y"] { submit(id, cluster) }
+    was_urgent = each(true, false)
+    for urgent in [not was_urgent, was_urgent] { mark("y", urgent) }
+    launch("y")
+    then = if was_urgent { "y urgent 1 Cluster" } else { "x submitted_first 1 Cluster" }
+    for (id, urgent) in [("y", not was_urgent), ("x", true), ("y", was_urgent), ("y", false)] {
+      mark(id, urgent)
+      expect verdict("x", "y") == then
+      expect ask("x", "y").json_at("started_out_of_turn") == "{not was_urgent}"
+    }
+
+    expect ask("x", "y").json_at("a.job.urgent") == "true"
+    submit("z", cluster)
+    mark("z")
+    expect verdict("y", "z") == "null never_waited_together 1 Cluster"
+
+    requeue("y")
+    expect verdict("x", "y") == "x urgent 1 Cluster"
+  })
+}
+
 // Up to `most_held` minutes of its load are held, and the rest is faded use.
 fn branch_with(load: usage.Ticks, shares: standing.Shares, most_held: usage.Held = 0) -> Branch {
   held_minutes = min(most_held, load / usage.ticks_per_minute)
@@ -282,6 +357,7 @@ fn branch_with(load: usage.Ticks, shares: standing.Shares, most_held: usage.Held
 
   Branch {
     job_id: "job",
+    job_is_urgent: false,
     group: lab,
     is_own_jobs: false,
     standing: standing.Standing { ticks, held_minutes, shares },

@@ -201,5 +201,15 @@ pub Migrations is db.Schema {
         """,
     ),
     db.step("add_job_urgent", "alter table job add urgent boolean not null default false"),
+    db.step(
+      "create_earlier_mark",
+      """
+        create table earlier_mark (
+          job_id text not null references job,
+          urgent boolean not null,
+          replaced_revision bigint not null,
+          primary key (job_id, replaced_revision))
+        """,
+    ),
   ]
 }

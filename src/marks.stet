@@ -1,5 +1,6 @@
-// The route by which a head marks a job urgent.
+// The route by which a head marks a job urgent, and the marks that a job has had.
 import json { Json }
+import sql { Row }
 import server/db { Tx }
 import server/http { SignedIn }
 import server/verbs { Verbs }
@@ -21,6 +22,22 @@ fn mark_job(caller: SignedIn<Caller>, edit tx: Tx, id: JobId, sent: http.Later<M
   if marked != known { save(edit tx, turn, known, marked) }
 }
 
+// A job's mark as it was until a turn changed it.
+data EarlierMark is Row { job_id: Text, urgent: Bool, replaced_revision: Int }
+
+// Every change to a mark goes through here, so that an earlier queue can still be explained.
 fn save(edit tx: Tx, turn: Turn, known: Job, marked: Job) {
+  kept = EarlierMark { job_id: known.id, urgent: known.urgent, replaced_revision: turn.revision }
+  tx.insert(access.marks_to_add(turn), kept)
   tx.save(access.jobs_to_mark(turn), known, marked)
+}
+
+// True if the job was urgent as that revision left it.
+pub fn was_urgent(edit tx: Tx, known: Job, revision: Int) -> Bool {
+  replaced = tx.one<Bool>("""
+    select urgent from {access.marks()}
+    where job_id = {known.id} and replaced_revision > {revision}
+    order by replaced_revision limit 1
+    """)
+  replaced else known.urgent
 }

@@ -86,7 +86,7 @@ test "a mark leaves a job running, and lasts through a requeue, a submission and
 
     back = scene.post_run("y", "requeue", 1)
     expect back.text_at("state") == "waiting" and back.int_at("run") == 2
-    expect back.json_at("urgent") == "true"
+    expect back.json_at("urgent") == "true" and scene.queue_order() == "y x"
     expect scene.post_job("y", lab, (10, 100)).body == back.body
     expect scene.post_run("y", "start", 2).json_at("urgent") == "true"
   })

@@ -26,7 +26,7 @@ fn show_queue(_: SignedIn<Caller>, request: http.Request, wanted: Wanted) -> Que
       timeline.now(edit tx),
       tx.all<Group>("select * from {access.groups()} order by id"),
       tx.all<Waiting>("""
-        select id, group_id, arrived_revision from {access.jobs()}
+        select id, group_id, arrived_revision, urgent from {access.jobs()}
         where state = 'waiting' order by arrived_revision
         """),
     )

@@ -10,9 +10,13 @@ import ./usage { Week }
 
 part ranking_proofs
 
-// The older of two jobs has the lower revision. Replies leave that out, so it needs a default.
-pub data Waiting is Row { id: Text, group_id: Int, arrived_revision: Int = 0 }
-pub Waiting is Json { skip arrived_revision }
+// The older of two jobs has the lower revision. Replies leave out the fields that have defaults.
+pub data Waiting is Row { id: Text, group_id: Int, arrived_revision: Int = 0, urgent: Bool = false }
+
+pub Waiting is Json {
+  skip arrived_revision
+  skip urgent
+}
 
 // What a node stands for, with its position in the list of groups or of jobs.
 type Member = group(Size) | own_jobs(Size) | job(Size)
@@ -21,8 +25,11 @@ pub type Ranking { tree: Tree, members: List<Member>, groups: [Group], jobs: [Wa
   claim is_listing(@groups, @jobs) and @members.size == 2 * @groups.size + @jobs.size
   claim mirrors(@tree, @members, @groups, @jobs, @week)
 
-// A group's own jobs all have the same standing, so the oldest goes first.
-const job_standing = Standing { ticks: 0, shares: 1 }
+// A job is only compared with its group's other jobs. None has any use, so an urgent one wins by
+// its extra share, and otherwise the oldest goes first.
+fn job_standing(job: Waiting) -> Standing {
+  Standing { ticks: 0, shares: if job.urgent { 2 } else { 1 } }
+}
 
 // Both lists go oldest first, and `groups` has every group that's above one of the jobs.
 pub fn Ranking.new(groups: [Group], jobs: [Waiting], week: Week) -> Ranking {
@@ -64,7 +71,7 @@ pub fn Ranking.new(groups: [Group], jobs: [Waiting], week: Week) -> Ranking {
       0 <= node < members.size and members[node] is :own_jobs(listed) and groups[listed].id == id
     }
 
-    _ = add(edit tree, edit members, own_nodes[job.group_id], job_standing, :job(at))
+    _ = add(edit tree, edit members, own_nodes[job.group_id], job_standing(job), :job(at))
   }
 
   Ranking { tree, members, groups, jobs, week }
@@ -111,7 +118,13 @@ pub fn Ranking.queue(self) -> List<Waiting> {
 }
 
 // The sibling that a job is beneath: a whole group, or just a group's own jobs.
-pub data Branch { job_id: Text, group: Group, is_own_jobs: Bool, standing: Standing }
+pub data Branch {
+  job_id: Text,
+  job_is_urgent: Bool,
+  group: Group,
+  is_own_jobs: Bool,
+  standing: Standing,
+}
 
 // `within` is the lowest group that has both jobs. The root's children are at depth 1.
 pub data Separation { within: Group, depth: Int, ahead: Branch, behind: Branch }
@@ -181,7 +194,13 @@ fn Ranking.branch(self, side: Int, job: Waiting) -> Branch {
     :job(_) => panic("no job is beneath another")
   }
 
-  Branch { job_id: job.id, group: @groups[at], is_own_jobs, standing: @tree.standing(node) }
+  Branch {
+    job_id: job.id,
+    job_is_urgent: job.urgent,
+    group: @groups[at],
+    is_own_jobs,
+    standing: @tree.standing(node),
+  }
 }
 
 // The nearest comes first.

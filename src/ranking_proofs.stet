@@ -51,7 +51,7 @@ spec fn mirrors(
           and is_standing_of(standing, Sibling { group: groups[at], is_own_jobs: true }, week)
         :job(at) => above is :own_jobs(owner)
           and groups[owner].id == jobs[at].group_id
-          and standing == job_standing
+          and standing == job_standing(jobs[at])
       }
     }
 }
@@ -92,7 +92,7 @@ proof fn job_is_mirrored(ranking: Ranking, node: Int) {
   require ranking.is_job(node)
 
   spec parent = ranking.tree.parent(node)
-  claim ranking.tree.standing(node) == job_standing
+  claim ranking.tree.standing(node) == job_standing(ranking.job(node))
   claim ranking.is_sibling(parent) and parent % 2 == 1
   claim ranking.job(node).group_id == ranking.sibling(parent).group.id
 }

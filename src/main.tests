@@ -67,11 +67,21 @@ fn take_step(edit plain: Model, edit rng: random.Rng, step: Int) {
   }
 }
 
+// Marks or unmarks a waiting or running job in both, which may be a repeat.
+fn mark_any(edit plain: Model, edit rng: random.Rng) {
+  edit listed = if rng.below(3) == 0 { plain.running } else { plain.waiting }
+  if listed.is_empty() { return }
+
+  edit job = listed[rng.below(listed.size)]
+  job.urgent = rng.below(2) == 0
+  scene.mark(job.id, job.urgent)
+}
+
 test "queues, totals and explanations agree with a plain model over several weeks" {
   set_time_limit(5m)
   seed = each(0..8)
   with_server(() => {
-    var plain = Model {}, rng = random.new(u64(seed))
+    var plain = Model {}, rng = random.new(u64(seed)), marking = random.new(u64(seed + 100))
     for step in 1..=100 {
       if step % 28 == 0 {
         scene.restart_after(one_week)
@@ -80,6 +90,7 @@ test "queues, totals and explanations agree with a plain model over several week
       }
 
       take_step(edit plain, edit rng, step)
+      if step % 2 == 0 { mark_any(edit plain, edit marking) }
       expect scene.queue_order() == plain.queue_order()
       plain.note_verdicts()
     }
@@ -101,7 +112,7 @@ test "holds and explanations agree with it while a few jobs keep going back" {
   set_time_limit(5m)
   seed = each(0..4)
   with_server(() => {
-    var plain = Model {}, rng = random.new(u64(seed))
+    var plain = Model {}, rng = random.new(u64(seed)), marking = random.new(u64(seed + 100))
     for at, parent in [0, 0, 1] {
       _ = add_group(cluster + parent, "g{at}", 2)
       plain.groups.push(model.Group { parent, shares: 2 })
@@ -131,6 +142,7 @@ test "holds and explanations agree with it while a few jobs keep going back" {
         }
       }
 
+      mark_any(edit plain, edit marking)
       plain.note_verdicts()
       expect scene.queue_order() == plain.queue_order()
       expect scene.held_by([1, 2, 3, 4]) == List.filled_by(4, group => plain.held_beneath(group))

@@ -1,5 +1,7 @@
 import keys
+import tasks
 import server/scenarios { anonymous }
+import server/test_db
 import ./scene {
   add_group, add_person, admin, cluster, finish, is_urgent, launch, mark, patch_mark, submit,
   with_server,
@@ -89,5 +91,61 @@ test "a mark leaves a job running, and lasts through a requeue, a submission and
     expect back.json_at("urgent") == "true" and scene.queue_order() == "y x"
     expect scene.post_job("y", lab, (10, 100)).body == back.body
     expect scene.post_run("y", "start", 2).json_at("urgent") == "true"
+  })
+}
+
+test "a head who is being replaced marks a job before that, or not at all" {
+  set_time_limit(5m)
+  with_server(() => {
+    head = add_person("head")
+    lab = add_group(cluster, "Lab", head_id: head.id)
+    submit("x", lab)
+    statuses = simulate(only: [], () => tasks.map_index(2, caller => match caller {
+      0 => admin().patch("/groups/{lab}", `{"head_id":null}`).status()
+      else => patch_mark(head.client, "x", true).status()
+    }))
+
+    marked_first = test_db.rows("""
+      select earlier_mark.job_id from earlier_mark, group_version
+      where earlier_mark.replaced_revision < group_version.replaced_revision
+      """)
+    expect statuses == [204, if is_urgent("x") { 204 } else { 403 }]
+    expect marked_first.size == if is_urgent("x") { 1 } else { 0 }
+  })
+}
+
+test "marks that race a job's reports are saved once, and agree with its explanation" {
+  set_time_limit(5m)
+  with_server(() => {
+    for id in ["x", "y"] { submit(id, cluster, (10, 100)) }
+    statuses = simulate(only: [], () => tasks.map_index(5, caller => match caller {
+      0 => scene.post_run("y", "start", 1).status()
+      1 => admin().post("/jobs/x/cancel", "").status()
+      2 => patch_mark(admin(), "x", true).status()
+      else => patch_mark(admin(), "y", true).status()
+    }))
+
+    expect statuses == [200, 200, if is_urgent("x") { 204 } else { 409 }, 204, 204]
+    expect is_urgent("y") and scene.held_by([cluster]) == [1000]
+    expect test_db.rows("select job_id from earlier_mark where job_id = 'y'").size == 1
+
+    in_time = test_db.rows("""
+      select job_id from earlier_mark
+      where replaced_revision < (select min(left_revision) from job) order by job_id
+      """)
+    reply = admin().get("/comparison?a=x&b=y")
+    expect reply.text_at("ahead") == if in_time == [["y"]] { "y" } else { "x" }
+    expect reply.text_at("reason") == if in_time.size == 1 { "urgent" } else { "submitted_first" }
+  })
+}
+
+test "whatever fails, a mark that's sent again is saved once" {
+  set_time_limit(5m)
+  with_server(() => {
+    for id in ["x", "y"] { submit(id, cluster) }
+    _ = simulate(() => patch_mark(admin(), "y", true))
+    mark("y")
+    expect scene.queue_order() == "y x"
+    expect test_db.rows("select job_id from earlier_mark") == [["y"]]
   })
 }

@@ -4,7 +4,16 @@ import json { Json }
 
 // Groups are known by their positions, and the root is 0.
 pub data Group { parent: Int?, shares: Int, own_shares: Int = 1 }
-pub data Job { id: Text, submitted: Int, group: Int, asked_minutes: Int, run: Int = 1 }
+
+pub data Job {
+  id: Text,
+  submitted: Int,
+  group: Int,
+  asked_minutes: Int,
+  run: Int = 1,
+  urgent: Bool = false,
+}
+
 pub data Finished { group: Int, minutes: Int, week: Int }
 
 pub data Model {
@@ -93,10 +102,16 @@ pub fn Model.verdict(self, older: Job, newer: Job) -> Verdict {
   (old_path, new_path) = (@path(older.group), @path(newer.group))
   depth = old_path.count(group => new_path.has(group))
   (x, y) = (@sibling(old_path, depth), @sibling(new_path, depth))
-  older_wins = (x.used * y.shares, -x.shares, x.group) <= (y.used * x.shares, -y.shares, y.group)
+  by_mark = older.group == newer.group and older.urgent != newer.urgent
+  older_wins = if by_mark {
+    older.urgent
+  } else {
+    (x.used * y.shares, -x.shares, x.group) <= (y.used * x.shares, -y.shares, y.group)
+  }
+
   Verdict {
     ahead: if older_wins { older.id } else { newer.id },
-    reason: reason(x, y),
+    reason: if by_mark { "urgent" } else { reason(x, y) },
     level: Level { depth, within_id: old_path[depth - 1] + 1 },
     a: @side(y),
     b: @side(x),

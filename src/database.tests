@@ -127,3 +127,61 @@ test "a database from before holds and runs keeps its queue, totals and comparis
     expect admin().get(past).text_at("as_of") == as_of
   })
 }
+
+// What a build with holds and runs, but no marks, went on to write in turns 11 to 14.
+const unmarked_writes: [Sql] = [
+  "update timeline set revision = 14",
+  """
+    with kept as (insert into earlier_wait values ('running', 1, 4, 6, now(), true))
+    update job set state = 'waiting', run = 2, requeued_revision = 11,
+      left_revision = null, left_at = null, started_at = null
+    where id = 'running'
+    """,
+  """
+    insert into job (id, group_id, state, arrived_revision, arrived_at, left_revision, left_at,
+      started_at, processors, time_limit_minutes)
+    values ('held', 3, 'running', 12, now(), 14, now(), now(), 10, 10),
+      ('last', 3, 'waiting', 13, now(), null, null, null, null, null)
+    """,
+  """
+    with versions as (
+      insert into group_version
+      select id, parent_id, name, head_id, shares, own_shares, minutes, ticks, week,
+        own_minutes, own_ticks, own_week, 14
+      from share_group where id <> 2)
+    update share_group set held_minutes = 100, own_held_minutes = 50 * (id - 1) where id <> 2
+    """,
+]
+
+test "a database from before marks keeps its queue, totals and explanations, and takes a mark" {
+  test_db.run(main.main, Migrations.steps[..21], inserts: old_writes + unmarked_writes, () => {
+    expect scene.queue_order() == "running a last s" and scene.held_by([1, 2, 3]) == [100, 0, 100]
+    science = admin().get("/groups/2")
+    expect science.int_at("processor_minutes") == 900 and science.json_at("faded_minutes") == "900"
+    for id in ["s", "a", "last", "held", "running", "canceled", "finished"] {
+      expect not scene.is_urgent(id)
+    }
+
+    oldest = "at level 2, within Arts: both are that group's own jobs, and it was submitted first."
+    if each(false, true) {
+      for id in ["last", "held"] { scene.mark(id) }
+      expect scene.queue_order() == "last running a s"
+    }
+
+    for (pair, expected) in [
+      ("a=running&b=canceled", "Job running ranked ahead of job canceled {oldest}"),
+      (
+        "a=a&b=held",
+        "Job a ranked ahead of job held {oldest} The scheduler started job held first anyway.",
+      ),
+      (
+        "a=s&b=running",
+        "Job running ranked ahead of job s at level 1, within Cluster: Arts (0.00 faded and 100 "
+          + "held minutes on 40 shares) had used less per share than Science (900.00 faded "
+          + "minutes on 60 shares).",
+      ),
+    ] {
+      expect admin().get("/comparison?{pair}").text_at("explanation") == expected
+    }
+  })
+}

@@ -65,3 +65,26 @@ insert into earlier_wait
 update timeline set revision = revision + 4 * $runs + 4;
 SQL
 call '/comparison?a=r0&b=r1' | expect '.ahead == "r0" and .started_out_of_turn'
+
+# A mark at the bottom of the chain.
+call /jobs/j20001 -X PATCH --json '{"urgent":true}'
+call '/comparison?a=j1&b=j20001' | expect '.ahead == "j1" and .reason == "submitted_first"'
+call '/comparison?a=j20001&b=j40001' | expect '.ahead == "j20001" and .reason == "urgent"'
+
+# One group has as many jobs again, and every other one is urgent. Job u2 is marked and unmarked over
+# and over, but only once u1 has been canceled.
+psql -q -v ON_ERROR_STOP=1 "$DATABASE_URL" <<SQL
+insert into job (id, group_id, state, arrived_revision, arrived_at, urgent)
+  select 'u' || n, 10000, 'waiting', revision + n, now(), n % 2 = 0
+  from timeline, generate_series(1, $waiting) n;
+update timeline set revision = revision + $waiting;
+SQL
+call /jobs/u1/cancel -X POST | expect '.state == "canceled"'
+psql -q -v ON_ERROR_STOP=1 "$DATABASE_URL" <<SQL
+insert into earlier_mark (job_id, urgent, replaced_revision)
+  select 'u2', n % 2 = 0, revision + n from timeline, generate_series(1, 2 * $waiting + 1) n;
+update timeline set revision = revision + 2 * $waiting + 1;
+SQL
+call '/comparison?a=u1&b=u2' | expect '.ahead == "u1" and .b.job.urgent'
+call /queue | expect "[.jobs[].id | select(startswith(\"u\"))[1:] | tonumber]
+  == [range(2; $waiting + 1; 2), range(3; $waiting + 1; 2)]"

@@ -86,12 +86,17 @@ pub spec fn decides(
     and loser.has_job(groups, b)
 }
 
-// One group's jobs go oldest first. All of a sibling's jobs go before all of those of a sibling
-// that it outranks.
+// Of one group's jobs, the urgent ones come first, and each kind goes oldest first.
+pub spec fn leads_in_group(a: Waiting, b: Waiting) -> Bool {
+  a.group_id == b.group_id
+    and if a.urgent == b.urgent { a.arrived_revision < b.arrived_revision } else { a.urgent }
+}
+
+// All of a sibling's jobs go before all of those of a sibling that it outranks.
 pub spec fn goes_before(groups: [Group], week: Week, a: Waiting, b: Waiting) -> Bool {
   opaque
 
-  (a.group_id == b.group_id and a.arrived_revision < b.arrived_revision) or any winner: Sibling {
+  leads_in_group(a, b) or any winner: Sibling {
     any loser: Sibling { decides(groups, week, a, winner, b, loser) }
   }
 }

@@ -61,6 +61,8 @@ pub data Job is Row {
 } where (left_revision is none) == (left_at is none)
 
 pub fn Job.new(id: JobId, group_id: Int, figures: Figures, turn: Turn) -> Job {
+  claim not result.urgent
+
   Job {
     id,
     group_id,
@@ -151,6 +153,9 @@ pub fn Job.finished(self, minutes: Minutes, finished_at: Moment, turn: Turn) -> 
 }
 
 pub fn Job.marked(self, urgent: Bool) -> Job {
+  claim succeeds == (@state == :waiting or @state == :running)
+  claim if succeeds { result == Job { ..self, urgent } }
+
   if @state is :canceled | :finished {
     fail error.conflict("That job has been canceled or has finished.", code: "job_ended")
   }

@@ -14,6 +14,7 @@ import ./comparison
 import ./database
 import ./group { Group }
 import ./groups
+import ./job { Job }
 import ./jobs
 import ./marks
 import ./queue
@@ -27,6 +28,7 @@ import ./timeline
 claim before access.accounts_to_change inside db.change { is_still_signed_in() }
 claim before access.groups_to_change inside db.change { is_still_signed_in() }
 claim before access.jobs_to_change inside db.change { is_still_signed_in() }
+claim before access.jobs_to_mark inside db.change { is_still_signed_in() }
 
 spec fn is_still_signed_in() -> Bool {
   timeline.take_turn returned _
@@ -76,6 +78,26 @@ claim before groups.insert_group(_, _, new, _) inside db.change {
   timeline.take_turn returned _ and after timeline.take_turn(_) returned _ {
     any group.lineage(_, id) returned line { id == new.parent_id and caller_manages(line) }
   }
+}
+
+// Only an administrator, or the head of a job's group or of one above it, changes its mark. The
+// job and those rights are both read in the write's own turn.
+claim never uses access.jobs_to_mark except [marks.save]
+
+claim before marks.save(_, _, known, _) inside db.change {
+  timeline.take_turn returned _ and after timeline.take_turn(_) returned _ {
+    (any job.find(_, _) returned found { found == known })
+      and any group.lineage(_, id) returned line { id == known.group_id and caller_manages(line) }
+  }
+}
+
+// Marking changes nothing else about a job, and no report from the scheduler changes its mark.
+claim before marks.save(_, _, known, marked) inside db.change {
+  marked == Job { ..known, urgent: marked.urgent }
+}
+
+claim before jobs.save_change(_, _, _, known, changed, _) inside db.change {
+  changed.urgent == known.urgent
 }
 
 spec fn caller_manages(lineage: [Group]) -> Bool {

@@ -14,6 +14,9 @@ pub fn add_routes(edit router: http.Router<Caller>) { router.change("PATCH /jobs
 data Mark is Json { urgent: Bool }
 
 fn mark_job(caller: SignedIn<Caller>, edit tx: Tx, id: JobId, sent: http.Later<Mark>) {
+  // A mark changes no group's figures.
+  claim never uses access.groups_to_change
+
   turn = access.begin_write(edit tx, caller)
   known = job.find(edit tx, id)
   access.check_manages(caller, group.lineage(edit tx, known.group_id))

@@ -134,6 +134,7 @@ pub spec fn Branch.sibling(self) -> Sibling { Sibling { group: @group, is_own_jo
 // True if this is a stored group that has the job, and these are its figures.
 pub spec fn Branch.stands_for(self, job: Waiting, groups: [Group], week: Week) -> Bool {
   @job_id == job.id
+    and @job_is_urgent == job.urgent
     and groups.has(@group)
     and @sibling().has_job(groups, job)
     and @standing.ticks == @sibling().ticks(week)
@@ -157,7 +158,7 @@ pub spec fn Separation.explains(
     and loser.parent_id() == @within.id
     and @depth == fair_order.depth_of(groups, @within.id) + 1
     and if winner.is_own_jobs and loser.is_own_jobs {
-      winner == loser and first.arrived_revision < second.arrived_revision
+      winner == loser and fair_order.leads_in_group(first, second)
     } else {
       winner.outranks(loser, week)
     }
@@ -183,7 +184,8 @@ pub fn separate(groups: [Group], older: Waiting, newer: Waiting, week: Week) -> 
 
 fn Ranking.branch(self, side: Int, job: Waiting) -> Branch {
   proved require 0 < side < @members.size
-  claim result.job_id == job.id and result.sibling() == @sibling(@shown(side))
+  claim result.job_id == job.id and result.job_is_urgent == job.urgent
+  claim result.sibling() == @sibling(@shown(side))
   claim result.standing == @tree.standing(@shown(side))
 
   // Two jobs of one group are both shown as its own jobs.
@@ -273,4 +275,26 @@ pub proof fn subgroups_never_overtake(
   }
 
   first_job_shows_winner(earlier, was[ahead], theirs, was[behind], ours)
+}
+
+// However a head marks their jobs, none of them passes a job of any other group, or is passed by
+// one. `a` and `b` are two jobs' places in one queue, and `marked_a` and `marked_b` in the other.
+pub proof fn marks_pass_no_other_group(
+  plain: Ranking,
+  marked: Ranking,
+  a: Size,
+  b: Size,
+  marked_a: Size,
+  marked_b: Size,
+) {
+  spec (was, queue) = (plain.queue(), marked.queue())
+
+  require marked.week == plain.week, marked.groups == plain.groups
+  require a < b < was.size, marked_a < queue.size, marked_b < queue.size
+  require was[a].group_id != was[b].group_id
+  require queue[marked_a].group_id == was[a].group_id, queue[marked_b].group_id == was[b].group_id
+
+  claim marked_a < marked_b
+
+  only_groups_decide(plain.groups, plain.week, was[a], was[b], queue[marked_a], queue[marked_b])
 }

@@ -169,9 +169,7 @@ proof fn what_goes_before_wins(ranking: Ranking, a: Int, b: Int) {
   claim wins(ranking.tree, a, b)
 
   (first, second) = (ranking.job(a), ranking.job(b))
-  if first.group_id == second.group_id and first.arrived_revision < second.arrived_revision {
-    return
-  }
+  if fair_order.leads_in_group(first, second) { return }
 
   prove every winner: Sibling {
     every loser: Sibling {
@@ -305,7 +303,9 @@ proof fn fork_is_explained(ranking: Ranking, a: Int, a_side: Int, b: Int, b_side
   claim is_standing_of(ranking.tree.standing(ranking.shown(a_side)), ours, ranking.week)
   claim ours.parent_id() == ranking.group_above(a_side).id
   claim if ours == theirs {
-    ours.is_own_jobs and ranking.tree.outranks(a_side, b_side) == (a < b)
+    ours.is_own_jobs
+      and ranking.tree.outranks(a_side, b_side)
+        == fair_order.leads_in_group(ranking.job(a), ranking.job(b))
   } else {
     ranking.tree.outranks(a_side, b_side) == ours.outranks(theirs, ranking.week)
   }
@@ -382,4 +382,26 @@ proof fn first_job_shows_winner(
 
   prove not fair_order.decides(groups, week, b, loser, a, winner)
   same_winner(ranking, ranking.node_of(winner), ranking.node_of(loser))
+}
+
+// ## Other marks
+
+proof fn only_groups_decide(
+  groups: [Group],
+  week: Week,
+  a: Waiting,
+  b: Waiting,
+  like_a: Waiting,
+  like_b: Waiting,
+) {
+  require a.group_id != b.group_id, like_a.group_id == a.group_id, like_b.group_id == b.group_id
+  claim if goes_before(groups, week, a, b) { goes_before(groups, week, like_a, like_b) }
+
+  prove every winner: Sibling {
+    every loser: Sibling {
+      if fair_order.decides(groups, week, a, winner, b, loser) {
+        fair_order.decides(groups, week, like_a, winner, like_b, loser)
+      }
+    }
+  }
 }

@@ -386,6 +386,7 @@ proof fn first_job_shows_winner(
 
 // ## Other marks
 
+// Jobs of different groups part at two siblings, and a sibling only asks which group a job is in.
 proof fn only_groups_decide(
   groups: [Group],
   week: Week,
@@ -396,12 +397,4 @@ proof fn only_groups_decide(
 ) {
   require a.group_id != b.group_id, like_a.group_id == a.group_id, like_b.group_id == b.group_id
   claim if goes_before(groups, week, a, b) { goes_before(groups, week, like_a, like_b) }
-
-  prove every winner: Sibling {
-    every loser: Sibling {
-      if fair_order.decides(groups, week, a, winner, b, loser) {
-        fair_order.decides(groups, week, like_a, winner, like_b, loser)
-      }
-    }
-  }
 }

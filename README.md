@@ -2,7 +2,7 @@
 
 An HTTP service on Postgres that ranks a cluster's waiting jobs by comparing use with entitlement at every level of a tree of groups.
 
-It walks down from the whole cluster, and among siblings takes first the one with the fewest faded plus held minutes per share. *Faded minutes* are its finished jobs' processor minutes, halved each Monday. *Held minutes* are what its running jobs asked for: each one's processors times its time limit. One group's own jobs go oldest first. For any two jobs, it names the level that separated them, even after they've run. NOTES.md has the finer rules.
+It walks down from the whole cluster, and among siblings takes first the one with the fewest faded plus held minutes per share. *Faded minutes* are its finished jobs' processor minutes, halved each Monday. *Held minutes* are what its running jobs asked for: each one's processors times its time limit. Of one group's own jobs, those that a head has marked *urgent* go first, and each kind goes oldest first. For any two jobs, it names the level that separated them, even after they've run. NOTES.md has the finer rules.
 
 ## Running it
 
@@ -32,12 +32,13 @@ The last reply's `explanation` is:
 - **Keep the database's clock from running far ahead.** After one write, the service's time stays there until the clock catches up, and finished jobs count as posted that late. If it's a year ahead, they weigh nothing for most of that year, and the queue goes by holds and shares alone.
 - **A lower `GROUPS_PER_HEAD` bounds how much one head's nesting can slow everyone.** All writes wait while a job is charged or its hold changes, at about 0.4 ms a level. So at the bottom of 1,000 nested groups, each start, requeue or finish can hold them up for 0.4 s.
 - **To upgrade from a build without holds, stop all of its copies first.** It won't start on that database again. The jobs that are there have no figures, and are in run 1.
+- **Upgrade every copy before heads mark jobs.** A build without marks still runs on the database, and keeps the marks, but its queues and comparisons ignore them.
 
 ### For a scheduler
 
 - Submit each job with its `processors` and `time_limit_minutes`, or it holds nothing while it runs.
 - **Read the queue again after each start.** Waiting jobs hold nothing, so one reading puts all of the leading group's jobs first, and a start can change which group leads.
-- When a job is preempted, requeue it. That ends its hold, and it waits in its original place with its `run` one higher. Give that as `?run=` in its next start and requeue, since a report for an earlier run gets 200 and changes nothing.
+- When a job is preempted, requeue it. That ends its hold, and it waits with its original age and its `run` one higher. Give that as `?run=` in its next start and requeue, since a report for an earlier run gets 200 and changes nothing.
 - Finish a job once, with the minutes of all its runs. That goes for one that's canceled after a requeue too.
 
 ## Routes
@@ -52,7 +53,8 @@ Each takes a bearer token, apart from `GET /healthz`. Anyone who has one may rea
 | `POST /groups` | The parent's head, or one above | `parent_id`, `name`, `shares`, `own_shares?`, `head_id?` |
 | `PATCH /groups/:id` | Its head, or one above | `name?`, `own_shares?` |
 | | Only a head above it | `shares?`, `head_id?` |
-| `GET /jobs/:id` | | Its state, `run`, figures and times |
+| `GET /jobs/:id` | | Its state, `run`, `urgent`, figures and times |
+| `PATCH /jobs/:id` | Its group's head, or one above | `urgent`, as true or false, while it's waiting or running |
 | `POST /jobs` | Scheduler | `id`, `group_id`, and both or neither of `processors` and `time_limit_minutes` |
 | `POST /jobs/:id/start?run=` | Scheduler | Takes it out of the queue, and begins its hold. `run` is 1 if it's left out |
 | `POST /jobs/:id/requeue?run=` | Scheduler | Ends that run and its hold, and puts it back in the queue |
@@ -64,12 +66,12 @@ Each takes a bearer token, apart from `GET /healthz`. Anyone who has one may rea
 
 Shares are whole numbers from 1 to 10^9, and only matter between siblings. `own_shares`, which starts at 1, is what a group's own jobs have against its subgroups. A job's two figures are whole numbers from 1, with a product of 10^10 at most, and a start gets 409 if the cluster would then hold more than 10^13. The scheduler's reports are all safe to repeat. Groups and accounts come in pages of up to 1,000: pass a page's `next` as `after`.
 
-A comparison is about the last queue that had both jobs, in any of their runs. So once either has started, it stays the same unless they wait together again. It has:
+A comparison is about the last queue that had both jobs, in any of their runs. So once either has started, it stays the same unless they wait together again, however they're marked since. It has:
 
 - `level`: the lowest group that has both jobs, and the `depth` at which they part, where faculties are at 1.
 - `ahead`: the id of the job that ranked ahead.
-- `reason`: `less_use_per_share`, `more_shares`, `older_sibling` or `submitted_first`. If no queue had both, it's `never_waited_together`, `ahead` is null, and the figures are from when the later job arrived.
-- `a` and `b`: each job, with the group that stood for it at that level, and that group's shares, faded minutes and held minutes at the time `as_of`.
+- `reason`: `less_use_per_share`, `more_shares`, `older_sibling`, `urgent` or `submitted_first`. If no queue had both, it's `never_waited_together`, `ahead` is null, and the figures are from when the later job arrived.
+- `a` and `b`: each job as it is now, with the group that stood for it at that level, and that group's shares, faded minutes and held minutes at the time `as_of`.
 - `started_out_of_turn`: whether that queue ended with the reported start of the job that was behind, as in backfilling.
 
 ## What's proved
@@ -81,15 +83,16 @@ A proof can't see what a SQL statement does, so each of these starts from the ro
 - It has each waiting job that was read, once, and nothing else.
 - If a group outranks its sibling, all of its jobs are ahead of all of the sibling's. A group's own jobs count as a sibling of its subgroups, with their own use and holds, and its `own_shares`.
 - Of two siblings, the one with fewer faded plus held minutes per share outranks the other, with no rounding in the comparison. A tie goes to more shares, and then to the older.
-- One group's jobs go oldest first.
+- Of one group's jobs, the urgent ones come first, and each kind goes oldest first.
+- No marks change the order of two jobs of different groups.
 - If a group's jobs are behind a sibling's, adding subgroups and waiting jobs leaves all of them behind, including the new ones.
 
 **A comparison** (`Occasion.new`, `Comparison.new` and `ranking.separate`)
 
 - Among the waits that were read for the two jobs, however many, it picks the last point at which both were waiting, and `as_of` is that time. It says `never_waited_together` exactly when there's no such point.
-- Its `level`, `ahead` and `reason`, and each side's group, shares, faded use and held minutes, are true of the groups that were read for that point.
+- Its `level`, `ahead` and `reason`, and each side's group, shares, faded use and held minutes, are true of the groups and marks that were read for that point.
 - `started_out_of_turn` is true exactly when the job that was behind ended its wait at that point, by starting.
-- It reads only the groups above its two jobs, and still puts the same job ahead as any queue does that has both jobs and those groups, in that week.
+- It reads only the groups above its two jobs, and still puts the same job ahead as any queue does that has both jobs, with those marks, and those groups, in that week.
 
 **A charge** (`Finish.charge`, `group.charged` and src/usage.stet)
 
@@ -120,9 +123,18 @@ A proof can't see what a SQL statement does, so each of these starts from the ro
 
 Those four rely on src/access.stet to identify the caller, and to have no way to write to groups but `groups_to_change`.
 
+**A mark** (also there, and `Job.marked`)
+
+- A change to a job's mark is saved only for an administrator, or the head of its group or of one above it. The job and the heads are read after the write has taken its turn.
+- A new job isn't urgent, and no report from the scheduler changes a mark.
+- Marking changes nothing else about a job, and writes to no group.
+- `Job.marked` accepts a mark exactly when the job is waiting or running.
+
+These rely on src/access.stet too, and on `marks.save` and `jobs.save_change` to write just the job that they're given.
+
 **Shutting someone out** (also there, for every route)
 
-- A write to an account, a group or a job first takes its turn, and then calls the check of its caller's token. That the check refuses a replaced token is only tested. This relies on src/access.stet to have no way to write to them but its three `_to_change` functions.
+- A write to an account, a group or a job first takes its turn, and then calls the check of its caller's token. That the check refuses a replaced token is only tested. This relies on src/access.stet to have no way to write to them but its three `_to_change` functions and `jobs_to_mark`.
 
 ## What's checked at run time
 
@@ -134,11 +146,11 @@ Those four rely on src/access.stet to identify the caller, and to have no way to
 
 ## What's only tested
 
-- Loading and saving rows, including a group's earlier versions and a job's waits, and the routes' passing them to the proved functions. Random histories are compared with a plain model: each queue, the totals, the holds, and each comparison's winner, reason, level, figures and `started_out_of_turn`, even after its jobs have left the queue or gone back.
+- Loading and saving rows, including a group's earlier versions and a job's waits and earlier marks, and the routes' passing them to the proved functions. Random histories are compared with a plain model: each queue, the totals, the holds, and each comparison's winner, reason, level, figures and `started_out_of_turn`, even after its jobs have left the queue, gone back or been marked again.
 - The words of each `explanation` and that its figures bear it out, the time that's picked for jobs that never waited together, showing faded use as minutes, and the queue's `limit`.
-- Submitting, canceling and finishing a job, and which figures a submission may have.
-- That a database from before holds and runs keeps its queue, totals and comparisons.
+- Submitting, canceling and finishing a job, which figures a submission may have, and which bodies a mark may have.
+- That a database from before holds and runs, or from before marks, keeps its queue, totals and comparisons.
 - Signing in, who may report jobs and manage accounts, and that a change which is allowed is accepted.
-- That writes take turns. A job is charged once, and each of its holds begins and ends once, despite repeats, races, crashes and lost replies, and with two copies running. A head who is being replaced changes shares before that, or not at all, and likewise for a write whose token is being replaced.
+- That writes take turns. A job is charged once, and each of its holds begins and ends once, despite repeats, races, crashes and lost replies, and with two copies running. A head who is being replaced changes shares or marks a job before that, or not at all, and likewise for a write whose token is being replaced.
 - That time stands still if the clock is set back.
-- Size. On four cores, with 20,000 groups, a queue of 200,000 jobs took 0.6 s and one of a million about 3 s. Finishing a faculty's job took about 20 ms, and one 10,000 levels down 4 to 5 s. Starting or requeuing a job that has figures takes about as long. Writes take turns, so others wait for that. A comparison reads all of both jobs' waits, which took 0.2 s for 100,000 runs each. Reading a line of groups takes a few rows a level. slow/long_queue.sh, which is run by hand, tries two million jobs with the longest ids, in about 1 GB of memory.
+- Size. On four cores, with 20,000 groups, a queue of 200,000 jobs took 0.6 s and one of a million about 3 s. Finishing a faculty's job took about 20 ms, and one 10,000 levels down 4 to 5 s. Starting or requeuing a job that has figures takes about as long. Writes take turns, so others wait for that. A comparison reads all of both jobs' waits, which took 0.2 s for 100,000 runs each. Marking a job 10,000 levels down took 50 ms, and a comparison reads one of a job's earlier marks, however many it has. Reading a line of groups takes a few rows a level. slow/long_queue.sh, which is run by hand, tries two million jobs with the longest ids, in about 1 GB of memory.

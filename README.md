@@ -78,21 +78,23 @@ A comparison is about the last queue that had both jobs, in any of their runs. S
 
 A proof can't see what a SQL statement does, so each of these starts from the rows that were read, and ends at a reply's fields or the rows to be saved. They hold for every tree and all figures, in calls that return. None of them rules out a panic, which would fail its request with 500.
 
+Below, a *line* is a group and all those above it, from the whole cluster down. A *wait* is one stretch that a job spent in the queue. Writes happen one at a time, each in its *turn*.
+
 **The queue** (`Ranking.queue`, against the order in src/fair_order.stet)
 
 - It has each waiting job that was read, once, and nothing else.
 - If a group outranks its sibling, all of its jobs are ahead of all of the sibling's. A group's own jobs count as a sibling of its subgroups, with their own use and holds, and its `own_shares`.
 - Of two siblings, the one with fewer faded plus held minutes per share outranks the other, with no rounding in the comparison. A tie goes to more shares, and then to the older.
-- Of one group's jobs, the urgent ones come first, and each kind goes oldest first.
-- No marks change the order of two jobs of different groups.
+- Of one group's own jobs, the urgent ones come first, and each kind goes oldest first.
+- A mark never moves a job past one of another group, even its group's parent or a subgroup.
 - If a group's jobs are behind a sibling's, adding subgroups and waiting jobs leaves all of them behind, including the new ones.
 
 **A comparison** (`Occasion.new`, `Comparison.new` and `ranking.separate`)
 
 - Among the waits that were read for the two jobs, however many, it picks the last point at which both were waiting, and `as_of` is that time. It says `never_waited_together` exactly when there's no such point.
-- Its `level`, `ahead` and `reason`, and each side's group, shares, faded use and held minutes, are true of the groups and marks that were read for that point.
+- Its `level`, `ahead` and `reason`, and each side's group, shares, faded use and held minutes, are true of the groups that were read for that point. That it uses each job's right group and age, and the mark that the job had then, is only tested (`as_waiting`).
 - `started_out_of_turn` is true exactly when the job that was behind ended its wait at that point, by starting.
-- It reads only the groups above its two jobs, and still puts the same job ahead as any queue does that has both jobs, with those marks, and those groups, in that week.
+- It puts the same job ahead as the whole queue does, given the same groups, marks and week, though it needs only the groups above its two jobs.
 
 **A charge** (`Finish.charge`, `group.charged` and src/usage.stet)
 
@@ -121,20 +123,20 @@ A proof can't see what a SQL statement does, so each of these starts from the ro
 - The heads are read after the write has taken its turn, in the same transaction.
 - A change to a group's use is saved only if `group.charged` made it. That this was given a finished job's charge is only tested.
 
-Those four rely on src/access.stet to identify the caller, and to have no way to write to groups but `groups_to_change`.
+**A mark** (the top of src/main.stet, and `Job.marked`)
 
-**A mark** (also there, and `Job.marked`)
-
-- A change to a job's mark is saved only for an administrator, or the head of its group or of one above it. The job and the heads are read after the write has taken its turn.
-- A new job isn't urgent, and no report from the scheduler changes a mark.
+- A mark is saved only for an administrator, or the head of the job's group or of one above it. The job and the heads are read after the write has taken its turn.
+- Starting, requeuing, canceling or finishing a job saves it with the mark that it had.
 - Marking changes nothing else about a job, and writes to no group.
 - `Job.marked` accepts a mark exactly when the job is waiting or running.
 
-These rely on src/access.stet too, and on `marks.save` and `jobs.save_change` to write just the job that they're given.
+No claim covers the step that looks a job up and adds it if it's new (`jobs.find_or_add`), which submissions and finishes both take. So it's only tested that a new job is saved as not urgent, and that this step leaves a known job's mark and hold alone.
 
-**Shutting someone out** (also there, for every route)
+**Shutting someone out** (the top of src/main.stet, for every route)
 
-- A write to an account, a group or a job first takes its turn, and then calls the check of its caller's token. That the check refuses a replaced token is only tested. This relies on src/access.stet to have no way to write to them but its three `_to_change` functions and `jobs_to_mark`.
+- A write to an account, a group or a job first takes its turn, and then calls the check of its caller's token. That the check refuses a replaced token is only tested.
+
+The rules about who may write rely on src/access.stet to identify the caller, and to have no way to write to accounts, groups or jobs but its three `_to_change` functions and `jobs_to_mark`. They also rely on `group.save`, `marks.save` and `jobs.save_change` to write just what they're given.
 
 ## What's checked at run time
 

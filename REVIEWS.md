@@ -31,3 +31,40 @@ Two slips about marks, made in a scratch copy, left every claim proved. The test
 
 - `comparison.as_waiting`, which the claims share with the code, used a job's present mark in place of its past one.
 - `jobs.find_or_add` cleared a job's mark on a repeated submission. Having it save new jobs as urgent left every claim proved too.
+
+## 2027-01-08, second review, at 6247f9e
+
+**One small bug found.** This review looked where the first didn't, on the built program and Postgres 15.
+
+### Bug: at Monday midnight, an explanation can contradict the last queue that had both jobs
+
+**Input.** A, B and C are under the cluster, with 1 share each. On Sunday, A finishes 1,000 minutes, and B starts a job that holds 700. A submits a and B submits b, so the queue is b, a. At 23:59:59.965 UTC, send 12 finishes for C at once, and `POST /jobs/b/cancel` right behind them. Keep reading `GET /queue` until the cancel is answered, and then ask for `GET /comparison?a=a&b=b`.
+
+**Right answer.** The last queue that had both jobs was as of Monday 00:00:00.054, and it was a, b, since A had faded to 500. By rule 6 in NOTES.md, the comparison must agree with it and put a ahead.
+
+**What it did.** It put b ahead, as of Sunday 23:59:59.978.
+
+**How often.** It happened in 4 of 6 tries. With four finishes 1,000 groups down, sent at 23:59:59.4 and the cancel 0.1 s later, it happened in 3 of 3. A start in place of the cancel did the same in 3 of 3, and wasn't called out of turn. It was only seen for a report that was sent before midnight and answered after it.
+
+To reach midnight, the database's clock was shifted and left running. That took a `now()` of `pg_catalog.now()` plus an offset, in a schema ahead of `pg_catalog` on the role's search path.
+
+### What else was tried
+
+- **A failing database link:** 2,000 jobs from 12 callers, with about 10,000 connections cut partway through. Every failure was a 503, and after retries the groups, totals, holds and queue were exact. A copy that was frozen or cut off during a write held the other up for 3 s.
+- **Backup and restore:** the queue, the groups and 1,770 comparisons were the same afterwards, and Postgres still refused a wrong total.
+- **Races outside jobs:** the last places in a head's quota, one name for 32 siblings, 32 new tokens for one account, two administrators shutting each other out, and four copies starting on an empty database.
+- **Growth through the API alone:** 20,000 siblings, 1,000 levels with the longest names, and then 4,000 jobs.
+- **Edges:** finish times either side of Monday, with offsets and nanoseconds, paging during writes, damaged page cursors, odd queries and group patches, a head of the whole cluster, and callers that hang up during a finish.
+
+### For the owner to decide
+
+None of these is in the first review's list. The documents allow them or don't say, but each could hurt a user. The worst are first.
+
+1. **Should submitting the id of a job that has ended be refused?** A canceled job that was submitted again got 201, but never joined the queue. So did a new job with a finished one's id and other figures. Its start got 200 and held nothing, and its finish got 409, so its 9,000 minutes were never charged. A scheduler whose ids wrap round or are reset would meet this.
+2. **Should README.md say what to do after a restore?** A head who had been shut out since the backup could change their group again with the old token. A new group also took the id of one that was lost, and was charged the 5,000 minutes of the lost group's job.
+3. **Should replacing someone end the rights that they gave out?** A faculty's head made themselves head of one of its labs, was removed from the faculty, and could still mark that lab's jobs. An administrator who was shut out could still change shares through a second account that they had made.
+4. **Should a finish that's dated just ahead count in its own week?** A million minutes that finished at 00:00:01 on Monday, by a scheduler whose clock was 3 s fast, were halved at once. That group then ranked ahead of a sibling with 600,000 minutes and the same `finished_at`, posted after midnight.
+5. **Should a scheduler that followed its queue be said to have jumped it?** It read u1, u2, v1, and started the first two in that order. The comparison said that v1 had ranked ahead, and that u2 was started "first anyway". The same was said of a job that led on Sunday at 23:59:59 and was started just after midnight.
+6. **Should a `run` in the wrong place be refused?** A start with `{"run": 2}` as its body, or with `?Run=2`, got 200 and left the job waiting. A cancel with `?run=1` canceled a job in run 2.
+7. **Should a trace of old use outweigh any number of shares?** A group with a million shares, which had used one minute 13 weeks earlier, ranked behind an idle one with 1 share. Two groups with the same jobs, some posted 17 weeks late and in a different order, differed by 1/65,536 of a minute, and that put the younger first.
+8. **Should Postgres refuse to delete a running job?** One that was moved to another group and deleted by hand in SQL left its 10 minutes held, with no job to end them. No route can do this.

@@ -3,8 +3,8 @@ import tasks
 import time
 import server/scenarios { wait }
 import ./scene {
-  add_group, add_person, admin, cluster, finish, held_by, one_week, post_finish, post_job, post_run,
-  requeue, launch, submit, with_server,
+  add_group, add_person, admin, cluster, finish, held_by, is_conflict, one_week, post_finish,
+  post_job, post_run, requeue, launch, submit, with_server,
 }
 
 with scenarios
@@ -205,6 +205,46 @@ test "whatever fails, a job that's posted again is charged once" {
     _ = simulate(() => post_finish("a", lab, 100, now))
     expect post_finish("a", lab, 100, now).status() == 200
     expect minutes_of([cluster, lab]) == [100, 100]
+  })
+}
+
+// ## Reused ids
+
+test "a canceled job's id can't be submitted again, though the job can still finish" {
+  with_server(() => {
+    (lab, other) = (add_group(cluster, "Lab"), add_group(cluster, "Other"))
+    submit("x", lab, (10, 100))
+    canceled = admin().post("/jobs/x/cancel", "")
+    for group_id in [lab, other, 99] {
+      for figures in [some((10, 100)), some((90, 100)), none] {
+        expect is_conflict(post_job("x", group_id, figures), "job_ended")
+      }
+    }
+
+    expect admin().get("/jobs/x").body == canceled.body and scene.queue_order() == ""
+    finish("x", lab, 50)
+    expect minutes_of([lab]) == [50]
+  })
+}
+
+test "a finished job's id can't be submitted again, even if its finish came first" {
+  with_server(() => {
+    (lab, now) = (add_group(cluster, "Lab"), Clock.now())
+    for _ in 0..2 { submit("y", lab, (10, 100)) }
+    launch("y")
+    submit("y", lab, (10, 100))
+    finished = post_finish("y", lab, 100, now)
+    for (group_id, figures) in [(lab, (10, 100)), (lab, (90, 100)), (cluster, (10, 100))] {
+      expect is_conflict(post_job("y", group_id, figures), "job_ended")
+    }
+
+    again = post_finish("y", lab, 100, now)
+    expect again.status() == 200 and again.body == finished.body
+
+    finish("z", lab, 20)
+    expect is_conflict(post_job("z", lab, (10, 100)), "job_ended")
+    expect admin().get("/jobs/z").json_at("processors") == "null"
+    expect minutes_of([lab]) == [120] and held_by([lab]) == [0]
   })
 }
 

@@ -25,6 +25,10 @@ pub fn with_token(name: Str, token: Str) -> TestClient {
 
 pub fn admin() -> TestClient { with_token("admin", admin_token) }
 
+pub fn is_conflict(reply: Reply, code: Str) -> Bool {
+  reply.status() == 409 and reply.text_at("code") == code
+}
+
 pub data Person { id: Int, client: TestClient }
 
 pub fn add_person(name: Str, role: Str = "researcher") -> Person {

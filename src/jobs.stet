@@ -27,6 +27,14 @@ fn show_job(_: SignedIn<Caller>, edit tx: Tx, id: JobId) -> JobView { job.find(e
 data Submission is Json { id: JobId, group_id: Int, figures: format.Flat<Figures> }
 
 fn submit_job(scheduler: Scheduler, edit tx: Tx, sent: Submission) -> Created<JobView> {
+  // A scheduler that gets 201 can count on the job that it described being queued or running.
+  claim if succeeds { result.value.state is :waiting | :running }
+  claim if succeeds {
+    result.value.group_id == sent.group_id
+      and result.value.processors == sent.figures.value.processors
+      and result.value.time_limit_minutes == sent.figures.value.time_limit_minutes
+  }
+
   turn = access.begin_write(edit tx, scheduler.caller)
   figures = sent.figures.value
   known = find_or_add(scheduler, edit tx, turn, sent.id, sent.group_id, figures)

@@ -17,6 +17,7 @@ Each has the answer that the service gives today.
 9. A group's held minutes are exactly those of the running jobs in and beneath it, however reports are repeated, delayed or raced.
 10. Of one group's waiting jobs, the urgent ones come first, and each kind goes oldest first.
 11. Nobody changes a job's mark but an administrator, or the head of its group or of one above it.
+12. A submission that gets 201 leaves its job waiting or running.
 
 ## Other rules
 
@@ -30,8 +31,8 @@ Each has the answer that the service gives today.
 - A new subgroup starts with no use, so it goes ahead of its busier siblings. That lets a head reorder jobs inside their own group, but never outside it.
 
 ### Jobs
-- A job's id is 1 to 100 letters, digits or `_-.:`, and doesn't begin with a dot. It's never reused for another job.
-- A job has both `processors` and `time_limit_minutes`, or neither, and they never change. A null figure is the same as leaving it out. Submitting it again with other figures gets 409, even if it was canceled. Once it has finished they're ignored, as its finish may have overtaken its submission.
+- A job's id is 1 to 100 letters, digits or `_-.:`, and doesn't begin with a dot. Submitting the id of a canceled or finished job gets 409 `job_ended`, even for an unknown group. A body that no job could have gets 400 first.
+- A job has both `processors` and `time_limit_minutes`, or neither, and they never change. A null figure is the same as leaving it out. Submitting it again with other figures gets 409. A job that's first heard of by its finish has none.
 - Only a waiting job can be started or canceled, and only a running one can go back. Any job can be finished, even one that was canceled or never queued.
 - A job that goes back is charged nothing, begins its next run, and keeps its age and its mark. It may be canceled like any waiting job, and its earlier runs are then only charged if the scheduler also reports its finish.
 - A job begins as not urgent, and only marking changes that. There's no limit on marks. A canceled or finished job keeps its mark, and marking it gets 409, even with the mark that it has.

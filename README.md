@@ -36,6 +36,7 @@ The last reply's `explanation` is:
 
 ### For a scheduler
 
+- **A job's id must be unique for good,** even if the scheduler's counter wraps round or is reset. Submitting the id of a canceled or finished job gets 409 `job_ended`, and changes nothing. That reply is harmless if the submission was only late or repeated, but a new job needs another id.
 - Submit each job with its `processors` and `time_limit_minutes`, or it holds nothing while it runs.
 - **Read the queue again after each start.** Waiting jobs hold nothing, so one reading puts all of the leading group's jobs first, and a start can change which group leads.
 - When a job is preempted, requeue it. That ends its hold, and it waits with its original age and its `run` one higher. Give that as `?run=` in its next start and requeue, since a report for an earlier run gets 200 and changes nothing.

@@ -156,11 +156,14 @@ pub fn Job.marked(self, urgent: Bool) -> Job {
   claim succeeds == (@state == :waiting or @state == :running)
   claim if succeeds { result == Job { ..self, urgent } }
 
+  @check_not_ended()
+  Job { ..self, urgent }
+}
+
+pub fn Job.check_not_ended(self) {
   if @state is :canceled | :finished {
     fail error.conflict("That job has been canceled or has finished.", code: "job_ended")
   }
-
-  Job { ..self, urgent }
 }
 
 fn Job.moved_to(self, state: State, turn: Turn) -> Job {

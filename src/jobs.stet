@@ -39,8 +39,10 @@ fn submit_job(scheduler: Scheduler, edit tx: Tx, sent: Submission) -> Created<Jo
   figures = sent.figures.value
   known = find_or_add(scheduler, edit tx, turn, sent.id, sent.group_id, figures)
 
-  // A finish gives no figures, and may have overtaken the submission.
-  if known.state != :finished and known.figures != figures {
+  // A new job that reuses an id can't be told from a late repeat, so both are refused.
+  known.check_not_ended()
+  check_group(known, sent.group_id)
+  if known.figures != figures {
     fail error.conflict("That job was submitted with other figures.", code: "other_figures")
   }
 
@@ -55,14 +57,17 @@ fn find_or_add(
   group_id: Int,
   figures: Figures,
 ) -> Job {
-  if tx.find<Job>(access.jobs(), id) is some(known) {
-    if known.group_id == group_id { return known }
-    fail error.conflict("That job belongs to another group.", code: "other_group")
-  }
+  if tx.find<Job>(access.jobs(), id) is some(known) { return known }
 
   new = Job(id, group.find(edit tx, group_id).id, figures, turn)
   tx.insert(access.jobs_to_change(scheduler, turn), new)
   new
+}
+
+fn check_group(known: Job, group_id: Int) {
+  if known.group_id != group_id {
+    fail error.conflict("That job belongs to another group.", code: "other_group")
+  }
 }
 
 data Reported is http.Query { run: Run = 1 }
@@ -122,6 +127,7 @@ fn finish_job(scheduler: Scheduler, edit tx: Tx, id: JobId, sent: Finish) -> Job
   turn = access.begin_write(edit tx, scheduler.caller)
   charge = sent.charge(turn.at)
   known = find_or_add(scheduler, edit tx, turn, id, sent.group_id, Figures {})
+  check_group(known, sent.group_id)
   if known.state == :finished {
     if known.minutes == sent.processor_minutes and known.finished_at == sent.finished_at {
       return known.view()

@@ -70,28 +70,25 @@ test "a job has both figures or neither, from 1 up to a product of 10^10" {
   })
 }
 
-test "a job can't be submitted again with other figures until it has finished" {
+test "a job can't be submitted again with other figures" {
   with_server(() => {
     for id in ["waiting", "running", "canceled"] { submit(id, cluster, (10, 100)) }
     _ = admin().post("/jobs/running/start", "")
     _ = admin().post("/jobs/canceled/cancel", "")
     for id in ["waiting", "running", "canceled"] {
-      submit(id, cluster, (10, 100))
+      if id != "canceled" { submit(id, cluster, (10, 100)) }
+      code = if id == "canceled" { "job_ended" } else { "other_figures" }
       for other in [some((1, 1)), some((100, 10)), none] {
-        reply = post_job(id, cluster, other)
-        expect reply.status() == 409 and reply.text_at("code") == "other_figures"
+        expect is_conflict(post_job(id, cluster, other), code)
       }
 
       finish(id, cluster, 5)
-      expect post_job(id, cluster, (1, 1)).int_at("processors") == 10
+      expect is_conflict(post_job(id, cluster, (1, 1)), "job_ended")
+      expect admin().get("/jobs/{id}").int_at("processors") == 10
     }
 
     submit("bare", cluster)
     expect post_job("bare", cluster, (1, 1)).status() == 409
-
-    finish("overtaken", cluster, 5)
-    late = post_job("overtaken", cluster, (10, 100))
-    expect late.status() == 201 and late.json_at("processors") == "null"
   })
 }
 

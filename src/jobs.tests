@@ -423,3 +423,30 @@ test "whatever fails, a report that's sent again changes a hold once" {
     expect held_by([cluster, lab]) == [held, held]
   })
 }
+
+// ## Crossed reports
+
+test "a requeue that overtakes its start leaves the job waiting in its next run" {
+  with_server(() => {
+    lab = add_group(cluster, "Lab")
+    submit("x", lab)
+    submit("y", lab, (10, 100))
+    back = post_run("y", "requeue", 1)
+    expect back.status() == 200 and back.text_at("state") == "waiting"
+    expect back.int_at("run") == 2 and back.json_at("started_at") == "null"
+    for action in ["start", "requeue"] {
+      late = post_run("y", action, 1)
+      expect late.status() == 200 and late.body == back.body
+    }
+
+    expect is_conflict(post_run("y", "requeue", 3), "later_run")
+    expect held_by([lab]) == [0] and scene.queue_order() == "x y"
+    compared = admin().get("/comparison?a=x&b=y")
+    expect compared.text_at("ahead") == "x" and compared.text_at("reason") == "submitted_first"
+    expect compared.json_at("started_out_of_turn") == "false"
+
+    launch("y", 2)
+    expect held_by([lab]) == [1000]
+    expect admin().get("/comparison?a=x&b=y").json_at("started_out_of_turn") == "true"
+  })
+}

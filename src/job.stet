@@ -139,6 +139,25 @@ pub fn Job.requeued(self, run: Run, turn: Turn) -> Job {
   }
 }
 
+// A run's start and requeue come to the same in either order, and repeats of them change nothing.
+pub proof fn reports_may_cross(known: Job, first: Turn, second: Turn, later: Turn) {
+  require known.state == :waiting
+  spec run = known.run
+  claim known.requeued(run, first) returns back and back.is_settled_after(run, later)
+  claim known.started(run, first) returns running
+    and running.started(run, later) == running
+    and running.requeued(run, second) returns back
+    and back.is_settled_after(run, later)
+}
+
+// True if it's waiting in the next run, and no report of this one would move it.
+spec fn Job.is_settled_after(self, run: Run, turn: Turn) -> Bool {
+  @state == :waiting
+    and @run == run + 1
+    and (@started(run, turn) returns started and started == self)
+    and (@requeued(run, turn) returns requeued and requeued == self)
+}
+
 // A running job has used some minutes, so it has to be posted as finished instead.
 pub fn Job.canceled(self, turn: Turn) -> Job {
   if @state is not :waiting | :canceled { fail not_waiting() }

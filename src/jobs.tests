@@ -450,3 +450,36 @@ test "a requeue that overtakes its start leaves the job waiting in its next run"
     expect admin().get("/comparison?a=x&b=y").json_at("started_out_of_turn") == "true"
   })
 }
+
+test "a run's start and requeue, each sent twice, come to the same in any order or all at once" {
+  set_time_limit(5m)
+  order = each("ssrr", "srsr", "srrs", "rssr", "rsrs", "rrss", "at once")
+  with_server(() => {
+    lab = add_group(cluster, "Lab")
+    for id in ["w", "x"] { submit(id, lab) }
+    submit("y", lab, (10, 100))
+    scene.mark("y")
+    _ = admin().post("/jobs/w/cancel", "")
+    as_of = admin().get("/comparison?a=w&b=y").text_at("as_of")
+
+    if order == "at once" {
+      statuses = simulate(only: [], () => {
+        tasks.map_index(4, at => post_run("y", ["start", "requeue"][at % 2], 1).status())
+      })
+
+      expect statuses == [200, 200, 200, 200]
+    } else {
+      for report in order.bytes {
+        if report == 's' { launch("y") } else { requeue("y") }
+      }
+    }
+
+    y = admin().get("/jobs/y")
+    expect y.text_at("state") == "waiting" and y.int_at("run") == 2 and scene.is_urgent("y")
+    expect held_by([lab]) == [0] and scene.queue_order() == "y x"
+    compared = admin().get("/comparison?a=w&b=y")
+    expect compared.text_at("ahead") == "y" and compared.text_at("reason") == "urgent"
+    expect compared.text_at("as_of") == as_of
+    expect is_conflict(post_run("w", "requeue", 1), "not_running")
+  })
+}

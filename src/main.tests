@@ -77,6 +77,15 @@ fn mark_any(edit plain: Model, edit rng: random.Rng) {
   scene.mark(job.id, job.urgent)
 }
 
+// Reports a whole run of a waiting job, with its requeue first.
+fn cross_reports(edit plain: Model, edit rng: random.Rng) {
+  if plain.waiting.is_empty() { return }
+
+  job = plain.skip_run(rng.below(plain.waiting.size))
+  scene.requeue(job.id, job.run)
+  scene.launch(job.id, job.run)
+}
+
 test "queues, totals and explanations agree with a plain model over several weeks" {
   set_time_limit(5m)
   seed = each(0..8)
@@ -113,6 +122,7 @@ test "holds and explanations agree with it while a few jobs keep going back" {
   seed = each(0..4)
   with_server(() => {
     var plain = Model {}, rng = random.new(u64(seed)), marking = random.new(u64(seed + 100))
+    var crossing = random.new(u64(seed + 200))
     for at, parent in [0, 0, 1] {
       _ = add_group(cluster + parent, "g{at}", 2)
       plain.groups.push(model.Group { parent, shares: 2 })
@@ -142,6 +152,7 @@ test "holds and explanations agree with it while a few jobs keep going back" {
         }
       }
 
+      if step % 3 == 0 { cross_reports(edit plain, edit crossing) }
       mark_any(edit plain, edit marking)
       plain.note_verdicts()
       expect scene.queue_order() == plain.queue_order()

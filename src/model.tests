@@ -155,3 +155,10 @@ pub fn Model.requeue(edit self, at: Int) -> Job {
   @waiting.sort_by(listed => listed.submitted)
   job
 }
+
+// A requeue has overtaken this waiting job's start, so the job never leaves the queue in that run.
+pub fn Model.skip_run(edit self, at: Int) -> Job {
+  job = @waiting[at]
+  @waiting[at].run += 1
+  job
+}

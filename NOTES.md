@@ -18,6 +18,7 @@ Each has the answer that the service gives today.
 10. Of one group's waiting jobs, the urgent ones come first, and each kind goes oldest first.
 11. Nobody changes a job's mark but an administrator, or the head of its group or of one above it.
 12. A submission that gets 201 leaves its job waiting or running.
+13. A run's start and requeue leave the job waiting in its next run, in whichever order and however often they arrive.
 
 ## Other rules
 
@@ -33,7 +34,7 @@ Each has the answer that the service gives today.
 ### Jobs
 - A job's id is 1 to 100 letters, digits or `_-.:`, and doesn't begin with a dot. Submitting the id of a canceled or finished job gets 409 `job_ended`, even for an unknown group. A body that no job could have gets 400 first.
 - A job has both `processors` and `time_limit_minutes`, or neither, and they never change. A null figure is the same as leaving it out. Submitting it again with other figures gets 409. A job that's first heard of by its finish has none.
-- Only a waiting job can be started or canceled, and only a running one can go back. Any job can be finished, even one that was canceled or never queued.
+- Only a waiting job can be started or canceled. A waiting or running one can go back, and a requeue for an ended job's present run gets 409 `not_running`. Any job can be finished, even one that was canceled or never queued.
 - A job that goes back is charged nothing, begins its next run, and keeps its age and its mark. It may be canceled like any waiting job, and its earlier runs are then only charged if the scheduler also reports its finish.
 - A job begins as not urgent, and only marking changes that. There's no limit on marks. A canceled or finished job keeps its mark, and marking it gets 409, even with the mark that it has.
 - A mark is refused for an unknown job first (404), then for its caller (403), its body (400) and the job's state (409). A body without `urgent` gets 400.
@@ -44,6 +45,7 @@ Each has the answer that the service gives today.
 ### Explanations
 - An explanation gives faded minutes to two places, or exactly if the rounded figures wouldn't bear it out. It only mentions a side's held minutes if it had some.
 - A start is explained by the standings just before it was reported, so the scheduler should report it promptly.
+- A job whose requeue overtakes its start never left the queue in that run, so it didn't start out of turn, and no explanation changes.
 - A job that finishes with no start reported didn't start out of turn, as the other job may have started unreported too.
 
 ### Groups and accounts

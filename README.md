@@ -40,6 +40,7 @@ The last reply's `explanation` is:
 - Submit each job with its `processors` and `time_limit_minutes`, or it holds nothing while it runs.
 - **Read the queue again after each start.** Waiting jobs hold nothing, so one reading puts all of the leading group's jobs first, and a start can change which group leads.
 - When a job is preempted, requeue it. That ends its hold, and it waits with its original age and its `run` one higher. Give that as `?run=` in its next start and requeue, since a report for an earlier run gets 200 and changes nothing.
+- A run's start and requeue may arrive in either order. A requeue that comes first leaves the job waiting in its next run, and the late start changes nothing.
 - Finish a job once, with the minutes of all its runs. That goes for one that's canceled after a requeue too.
 
 ## Routes
@@ -114,8 +115,9 @@ Below, a *line* is a group and all those above it, from the whole cluster down. 
 **A run** (`Job.started` and `Job.requeued`)
 
 - A start or a requeue for an earlier run leaves the job as it is, and so does a second start in one run. One for a later run is refused.
-- Otherwise a start is accepted exactly when the job is waiting, and a requeue exactly when it's running.
+- Otherwise a start is accepted exactly when the job is waiting, and a requeue exactly when it's waiting or running.
 - A requeue leaves the job waiting in its next run, with no `started_at`, and with the same age and minutes.
+- A waiting job's start and requeue are both accepted in either order, and leave it waiting in its next run. Repeats of them change nothing.
 
 **Who may change a group** (the top of src/main.stet, for every route)
 

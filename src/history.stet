@@ -1,4 +1,5 @@
-// When a job has been in the queue. It waits once in each of its runs.
+// When a job has been in the queue. It waits once in each of its runs. If a requeue overtakes its
+// start, one wait ends in the turn that the next begins, so there's no queue without the job.
 import sql { Row }
 import server/db { Tx }
 import ./access
@@ -49,14 +50,21 @@ data EarlierWait is Row { job_id: Text, run: Int, wait: Wait }
 
 // Call this as a run ends, so that the queues that it was in can still be explained.
 pub fn keep_wait(edit tx: Tx, turn: Turn, known: Job) {
-  kept = EarlierWait { job_id: known.id, run: known.run, wait: present_wait(known) }
-  tx.insert(access.waits_to_add(turn), kept)
+  wait = Wait {
+    ..present_wait(known),
+    left_revision: known.left_revision else turn.revision,
+    left_at: known.left_at else turn.at,
+  }
+
+  tx.insert(access.waits_to_add(turn), EarlierWait { job_id: known.id, run: known.run, wait })
 }
 
 // A job and all of its waits, oldest first.
 pub data History { job: Job, waits: List<Wait> }
   where every at in 1..waits.size {
-    waits[at - 1].left_revision is some(left) and left < waits[at].joined_revision
+    waits[at - 1].left_revision is some(left)
+      and left <= waits[at].joined_revision
+      and waits[at].left_revision != left
   }
 
 pub spec fn History.was_waiting(self, revision: Int) -> Bool {

@@ -108,8 +108,9 @@ pub fn Job.started(self, run: Run, turn: Turn) -> Job {
   Job { ..@moved_to(:running, turn), started_at: turn.at }
 }
 
+// A waiting job can go back too, since a requeue may overtake its start.
 pub fn Job.requeued(self, run: Run, turn: Turn) -> Job {
-  claim succeeds == (run < @run or (run == @run and @state == :running))
+  claim succeeds == (run < @run or (run == @run and @state is :waiting | :running))
 
   // A late or repeated report can't stop a later run.
   claim if run < @run { succeeds and result == self }
@@ -124,7 +125,7 @@ pub fn Job.requeued(self, run: Run, turn: Turn) -> Job {
 
   if run > @run { fail later_run() }
   if run < @run { return self }
-  if @state != :running {
+  if @state is :canceled | :finished {
     fail error.conflict("That job isn't running.", code: "not_running")
   }
 
@@ -142,6 +143,7 @@ pub fn Job.requeued(self, run: Run, turn: Turn) -> Job {
 // A run's start and requeue come to the same in either order, and repeats of them change nothing.
 pub proof fn reports_may_cross(known: Job, first: Turn, second: Turn, later: Turn) {
   require known.state == :waiting
+
   spec run = known.run
   claim known.requeued(run, first) returns back and back.is_settled_after(run, later)
   claim known.started(run, first) returns running

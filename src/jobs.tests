@@ -322,13 +322,8 @@ test "a requeued job waits in its old place, and a report only counts in its own
       expect reply.status() == 200 and reply.body == back.body
     }
 
-    for (action, run, code) in [
-      ("start", 3, "later_run"),
-      ("requeue", 3, "later_run"),
-      ("requeue", 2, "not_running"),
-    ] {
-      reply = post_run("s1", action, run)
-      expect reply.status() == 409 and reply.text_at("code") == code
+    for action in ["start", "requeue"] {
+      expect is_conflict(post_run("s1", action, 3), "later_run")
     }
 
     expect post_job("s1", science, (10, 100)).body == back.body
@@ -341,13 +336,13 @@ test "a requeued job waits in its old place, and a report only counts in its own
   })
 }
 
-test "a requeue needs a running job, and a run is a whole number from 1" {
+test "a requeue needs a job that hasn't ended, and a run is a whole number from 1" {
   with_server(() => {
     for id in ["waiting", "canceled", "finished"] { submit(id, cluster) }
     _ = admin().post("/jobs/canceled/cancel", "")
     launch("finished")
     finish("finished", cluster, 1)
-    for id in ["waiting", "canceled", "finished"] {
+    for id in ["canceled", "finished"] {
       expect post_run(id, "requeue", 1).text_at("code") == "not_running"
     }
 

@@ -478,3 +478,30 @@ test "a run's start and requeue, each sent twice, come to the same in any order 
     expect is_conflict(post_run("w", "requeue", 1), "not_running")
   })
 }
+
+// ## Reports with no run
+
+test "a start or a requeue has to give its run once the job has gone back" {
+  with_server(() => {
+    lab = add_group(cluster, "Lab")
+    submit("x", lab, (10, 100))
+    for action in ["start", "requeue"] {
+      expect admin().post("/jobs/x/{action}", "").status() == 200
+    }
+
+    for (query, body) in [("", ""), ("?Run=2", ""), ("", `{"run": 2}`)] {
+      expect is_conflict(admin().post("/jobs/x/start{query}", body), "run_needed")
+    }
+
+    launch("x", 1)
+    expect scene.queue_order() == "x" and held_by([lab]) == [0]
+    launch("x", 2)
+    expect held_by([lab]) == [1000]
+    expect is_conflict(admin().post("/jobs/x/requeue", ""), "run_needed")
+    expect held_by([lab]) == [1000]
+
+    back = post_run("x", "requeue", 2)
+    expect back.text_at("state") == "waiting" and back.int_at("run") == 3
+    expect admin().post("/jobs/x/cancel", "").status() == 200
+  })
+}

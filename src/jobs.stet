@@ -70,20 +70,31 @@ fn check_group(known: Job, group_id: Int) {
   }
 }
 
-data Reported is http.Query { run: Run = 1 }
+data Reported { run: Run? }
+Reported is http.Query { null_is_none = false }
+
+spec fn Reported.is_before(self, present: Int) -> Bool { @run is some(run) and run < present }
 
 fn start_job(scheduler: Scheduler, edit tx: Tx, id: JobId, reported: Reported) -> JobView {
+  // A start that gets 200 has counted, unless it said that it was for an earlier run.
+  claim if succeeds {
+    result.started_at is not none or reported.is_before(result.run)
+  }
+
   turn = access.begin_write(edit tx, scheduler.caller)
   known = job.find(edit tx, id)
-  started = known.started(reported.run, turn)
+  started = known.started(reported.run else 1, turn)
   save_change(scheduler, edit tx, turn, known, started)
   started.view()
 }
 
 fn requeue_job(scheduler: Scheduler, edit tx: Tx, id: JobId, reported: Reported) -> JobView {
+  // A requeue that gets 200 leaves the job waiting, unless it said that it was for an earlier run.
+  claim if succeeds { result.state == :waiting or reported.is_before(result.run) }
+
   turn = access.begin_write(edit tx, scheduler.caller)
   known = job.find(edit tx, id)
-  requeued = known.requeued(reported.run, turn)
+  requeued = known.requeued(reported.run else 1, turn)
   save_change(scheduler, edit tx, turn, known, requeued)
   requeued.view()
 }

@@ -38,7 +38,7 @@ Each has the answer that the service gives today.
 - A job that goes back is charged nothing, begins its next run, and keeps its age and its mark. It may be canceled like any waiting job, and its earlier runs are then only charged if the scheduler also reports its finish.
 - A job begins as not urgent, and only marking changes that. There's no limit on marks. A canceled or finished job keeps its mark, and marking it gets 409, even with the mark that it has.
 - A mark is refused for an unknown job first (404), then for its caller (403), its body (400) and the job's state (409). A body without `urgent` gets 400.
-- A start or a requeue for an earlier run changes nothing, and one for a later run gets 409. A cancel or a finish is for the whole job, whichever run it's in.
+- A start or a requeue for an earlier run changes nothing, and one for a later run gets 409. An empty `run` gets 400, and one in the body isn't read. A cancel or a finish is for the whole job, whichever run it's in.
 - A job has 0 to 10^10 processor minutes, and the whole cluster's total stops at 10^14. A job holds up to 10^10, and the whole cluster up to 10^13.
 - `finished_at` may be up to five minutes ahead of the database's clock, and then counts in the present week. One that's later, or before 1970, is refused.
 

@@ -39,7 +39,8 @@ The last reply's `explanation` is:
 - **A job's id must be unique for good,** even if the scheduler's counter wraps round or is reset. Submitting the id of a canceled or finished job gets 409 `job_ended`, and changes nothing. That reply is harmless if the submission was only late or repeated, but a new job needs another id.
 - Submit each job with its `processors` and `time_limit_minutes`, or it holds nothing while it runs.
 - **Read the queue again after each start.** Waiting jobs hold nothing, so one reading puts all of the leading group's jobs first, and a start can change which group leads.
-- When a job is preempted, requeue it. That ends its hold, and it waits with its original age and its `run` one higher. Give that as `?run=` in its next start and requeue, since a report for an earlier run gets 200 and changes nothing.
+- When a job is preempted, requeue it. That ends its hold, and it waits with its original age and its `run` one higher.
+- **Give `?run=` in every start and requeue.** Once a job is past run 1, a report without it gets 409 `run_needed`, even if it's a repeat. One for an earlier run gets 200. Neither changes anything.
 - A run's start and requeue may arrive in either order. A requeue that comes first leaves the job waiting in its next run, and the late start changes nothing.
 - Finish a job once, with the minutes of all its runs. That goes for one that's canceled after a requeue too.
 
@@ -58,7 +59,7 @@ Each takes a bearer token, apart from `GET /healthz`. Anyone who has one may rea
 | `GET /jobs/:id` | | Its state, `run`, `urgent`, figures and times |
 | `PATCH /jobs/:id` | Its group's head, or one above | `urgent`, as true or false, while it's waiting or running |
 | `POST /jobs` | Scheduler | `id`, `group_id`, and both or neither of `processors` and `time_limit_minutes` |
-| `POST /jobs/:id/start?run=` | Scheduler | Takes it out of the queue, and begins its hold. `run` is 1 if it's left out |
+| `POST /jobs/:id/start?run=` | Scheduler | Takes it out of the queue, and begins its hold. `run` may only be left out in run 1 |
 | `POST /jobs/:id/requeue?run=` | Scheduler | Ends that run and its hold, and puts it back in the queue |
 | `POST /jobs/:id/cancel` | Scheduler | Takes it out of the queue |
 | `POST /jobs/:id/finish` | Scheduler | `group_id`, `processor_minutes`, `finished_at` |

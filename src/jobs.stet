@@ -73,6 +73,16 @@ fn check_group(known: Job, group_id: Int) {
 data Reported { run: Run? }
 Reported is http.Query { null_is_none = false }
 
+// Past run 1, a report with no run could be a late one or a new one.
+fn Reported.run_of(self, known: Job) -> Run {
+  if @run is some(run) { return run }
+  if known.run > 1 {
+    fail error.conflict("That job has gone back, so give ?run= too.", code: "run_needed")
+  }
+
+  1
+}
+
 spec fn Reported.is_before(self, present: Int) -> Bool { @run is some(run) and run < present }
 
 fn start_job(scheduler: Scheduler, edit tx: Tx, id: JobId, reported: Reported) -> JobView {
@@ -83,7 +93,7 @@ fn start_job(scheduler: Scheduler, edit tx: Tx, id: JobId, reported: Reported) -
 
   turn = access.begin_write(edit tx, scheduler.caller)
   known = job.find(edit tx, id)
-  started = known.started(reported.run else 1, turn)
+  started = known.started(reported.run_of(known), turn)
   save_change(scheduler, edit tx, turn, known, started)
   started.view()
 }
@@ -94,7 +104,7 @@ fn requeue_job(scheduler: Scheduler, edit tx: Tx, id: JobId, reported: Reported)
 
   turn = access.begin_write(edit tx, scheduler.caller)
   known = job.find(edit tx, id)
-  requeued = known.requeued(reported.run else 1, turn)
+  requeued = known.requeued(reported.run_of(known), turn)
   save_change(scheduler, edit tx, turn, known, requeued)
   requeued.view()
 }

@@ -317,12 +317,10 @@ test "a requeued job waits in its old place, and a report only counts in its own
     expect back.status() == 200 and back.text_at("state") == "waiting"
     expect back.int_at("run") == 2 and back.json_at("started_at") == "null"
 
-    for late in ["requeue?run=1", "requeue", "start?run=1", "start"] {
-      reply = admin().post("/jobs/s1/{late}", "")
-      expect reply.status() == 200 and reply.body == back.body
-    }
-
-    for action in ["start", "requeue"] {
+    for action in ["requeue", "start"] {
+      late = post_run("s1", action, 1)
+      expect late.status() == 200 and late.body == back.body
+      expect is_conflict(admin().post("/jobs/s1/{action}", ""), "run_needed")
       expect is_conflict(post_run("s1", action, 3), "later_run")
     }
 
@@ -503,5 +501,24 @@ test "a start or a requeue has to give its run once the job has gone back" {
     back = post_run("x", "requeue", 2)
     expect back.text_at("state") == "waiting" and back.int_at("run") == 3
     expect admin().post("/jobs/x/cancel", "").status() == 200
+  })
+}
+
+test "a job that has gone back and ended still needs a report's run" {
+  with_server(() => {
+    for id in ["canceled", "finished"] {
+      submit(id, cluster)
+      requeue(id)
+      if id == "canceled" {
+        _ = admin().post("/jobs/{id}/cancel", "")
+      } else {
+        finish(id, cluster, 1)
+      }
+
+      for action in ["start", "requeue"] {
+        expect is_conflict(admin().post("/jobs/{id}/{action}", ""), "run_needed")
+        expect post_run(id, action, 1).text_at("state") == id
+      }
+    }
   })
 }

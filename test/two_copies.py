@@ -53,8 +53,8 @@ def race():
             name = [job, f"running-{job}", f"waiting-{job}"][job % 10]
             figures = {"processors": 2, "time_limit_minutes": job + 1}
             call(port, "/jobs", {"id": str(name), "group_id": owners[job % 3], **figures})
-            call(port, f"/jobs/{name}/start", {})
-            call(port, f"/jobs/{name}/requeue", {})
+            call(port, f"/jobs/{name}/start?run=1", {})
+            call(port, f"/jobs/{name}/requeue?run=1", {})
             if job % 10 < 2:
                 call(port, f"/jobs/{name}/start?run=2", {})
         finish(port, job)

@@ -1,5 +1,7 @@
 import keys
-import server/scenarios { move_clock }
+import tasks
+import time
+import server/scenarios { Reply, move_clock, set_peer, wait }
 import ./scene { add_group, admin, cluster, one_week, post_finish, post_job, submit, with_server }
 
 with scenarios
@@ -38,5 +40,62 @@ test "after a write while the clock was a year ahead, jobs are recorded but weig
     expect post_finish("1", cluster, 1_000_000, Clock.now()).status() == 200
     shown = admin().get("/groups/{cluster}")
     expect shown.int_at("processor_minutes") == 1_000_000 and shown.json_at("faded_minutes") == "0"
+  })
+}
+
+// ## Monday midnight
+
+fn midnight() -> Moment {
+  time.parse("2027-03-08T00:00:00Z") else panic("that's a time")
+}
+
+// Job b is ahead until midnight, when A's 1,000 minutes fade to less than the 700 that B holds.
+fn add_rivals() {
+  (a, b) = (add_group(cluster, "A"), add_group(cluster, "B"))
+  scene.finish("used", a, 1000)
+  submit("held", b, (7, 100))
+  scene.launch("held")
+  submit("a", a)
+  submit("b", b, (1, 1))
+  scene.restart_after(midnight() - 10s - Clock.now())
+  expect scene.queue_order() == "b a"
+}
+
+fn compare_rivals() -> Reply { admin().get("/comparison?a=a&b=b") }
+
+// Reads the queue over and over until b has left it, and returns the last one that had both jobs.
+fn last_queue_with_both() -> Reply {
+  var last = admin().get("/queue")
+  loop {
+    next = admin().get("/queue")
+    if next.int_at("waiting") < 2 { return last }
+    last = next
+  }
+}
+
+// Reports b's departure to a slow database, behind some finishes for a third group.
+fn race_midnight(action: Str, finishes: Int, head_start: Duration, body: Str = "") -> Reply {
+  third = add_group(cluster, "C")
+  _ = tasks.map_index(finishes + 2, _ => scene.queue_order())  // This opens the connections.
+  set_peer("sql", :slow(10ms))
+  wait(midnight() - head_start - Clock.now())
+
+  (last, _, _) = tasks.all(
+    last_queue_with_both,
+    () => tasks.map_index(finishes, at => scene.finish("c{at}", third, 1)),
+    () => {
+      wait(5ms)
+      expect admin().post("/jobs/b/{action}", body).status() == 200
+    },
+  )
+  last
+}
+
+test "a cancel that's sent before midnight and answered after it is explained by the last queue" {
+  with_server(() => {
+    add_rivals()
+    last = race_midnight("cancel", finishes: 12, head_start: 100ms)
+    expect Clock.now() > midnight()
+    expect compare_rivals().text_at("ahead") == last.text_at("jobs.0.id")
   })
 }

@@ -4,6 +4,7 @@ import json
 import os
 import subprocess
 import time
+import urllib.error
 import urllib.request
 from concurrent.futures import ThreadPoolExecutor
 from datetime import datetime, timezone
@@ -52,7 +53,10 @@ def race():
         if job % 10 < 3:
             name = [job, f"running-{job}", f"waiting-{job}"][job % 10]
             figures = {"processors": 2, "time_limit_minutes": job + 1}
-            call(port, "/jobs", {"id": str(name), "group_id": owners[job % 3], **figures})
+            try:
+                call(port, "/jobs", {"id": str(name), "group_id": owners[job % 3], **figures})
+            except urllib.error.HTTPError as refusal:  # The other copy may have finished it already.
+                assert (name, refusal.code, json.load(refusal)["code"]) == (job, 409, "job_ended")
             call(port, f"/jobs/{name}/start?run=1", {})
             call(port, f"/jobs/{name}/requeue?run=1", {})
             if job % 10 < 2:

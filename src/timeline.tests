@@ -99,3 +99,29 @@ test "a cancel that's sent before midnight and answered after it is explained by
     expect compare_rivals().text_at("ahead") == last.text_at("jobs.0.id")
   })
 }
+
+test "however a job leaves at midnight, it's explained by the last queue that had it" {
+  set_time_limit(5m)
+  (action, body) = each(
+    ("start", ""),
+    ("cancel", ""),
+    ("finish", `{"group_id":3,"processor_minutes":1,"finished_at":"2027-03-07T23:59:00Z"}`),
+  )
+
+  // With 20, the report and the reads also have to wait for a connection.
+  finishes = each(0, 3, 20)
+  head_start = each(10ms, 50ms, 90ms, 250ms, 2s)
+  with_server(() => {
+    add_rivals()
+    last = race_midnight(action, finishes, head_start, body)
+    (first, compared) = (last.text_at("jobs.0.id"), compare_rivals())
+    expect compared.text_at("ahead") == first
+    expect compared.json_at("started_out_of_turn") == "{action == "start" and first == "a"}"
+    expect compared.text_at("as_of")[..10] == last.text_at("as_of")[..10]
+
+    // Later queues don't have both jobs, so they change nothing.
+    set_peer("sql", :ok)
+    scene.restart_after(one_week)
+    expect scene.queue_order() == "a" and compare_rivals().body == compared.body
+  })
+}

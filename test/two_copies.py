@@ -1,5 +1,5 @@
 #!/usr/bin/env python3
-"""Two copies of the built program share a database, and each is sent every report."""
+"""Two copies of the built program share a database."""
 import json
 import os
 import subprocess
@@ -38,6 +38,7 @@ def add_group(parent_id, name):
 
 
 def race():
+    """Each copy is sent every report."""
     science = add_group(1, "Science")
     physics = add_group(science, "Physics")
     owners = [science, physics, add_group(1, "Arts")]
@@ -76,6 +77,49 @@ def race():
     check("held_minutes", [sum(2 * (job + 1) for job in jobs if job % 10 == 1) for jobs in by_owner])
 
 
+def sql(statement):
+    subprocess.run(["psql", "-q", os.environ["DATABASE_URL"], "-c", statement], check=True)
+
+
+def midnight():
+    """One copy starts a job 1,000 levels down across Monday midnight, while the other gives the queue."""
+    sql("update clock set ahead = '2100-01-03 23:00Z' - pg_catalog.now()")
+    a, b = add_group(1, "A"), add_group(1, "B")
+    used = {"group_id": a, "processor_minutes": 1000, "finished_at": "2100-01-03T12:00:00Z"}
+    call(PORTS[0], "/jobs/used/finish", used)
+    call(PORTS[0], "/jobs", {"id": "held", "group_id": b, "processors": 7, "time_limit_minutes": 100})
+    call(PORTS[0], "/jobs/held/start", {})
+    for _ in range(1000):
+        b = add_group(b, "Deeper")
+    call(PORTS[0], "/jobs", {"id": "a", "group_id": a})
+    call(PORTS[0], "/jobs", {"id": "b", "group_id": b, "processors": 1, "time_limit_minutes": 1})
+
+    def rivals():
+        return [job["id"] for job in call(PORTS[1], "/queue")["jobs"] if job["id"] in ("a", "b")]
+
+    last = rivals()
+    assert last == ["b", "a"], last
+    sql("update clock set ahead = '2100-01-03 23:59:59.9Z' - pg_catalog.now()")
+    with ThreadPoolExecutor(1) as pool:
+        start = pool.submit(call, PORTS[0], "/jobs/b/start", {})
+        while not start.done():
+            if len(order := rivals()) == 2:
+                last = order
+        start.result()
+
+    compared = call(PORTS[0], "/comparison?a=a&b=b")
+    assert compared["ahead"] == last[0], (last, compared)
+    assert compared["started_out_of_turn"] == (last[0] == "a"), (last, compared)
+
+
+# The copies find this now() ahead of Postgres's own, so that their clock can be moved.
+sql("""
+    create table clock as select interval '0' as ahead;
+    create function now() returns timestamptz language sql stable
+      as 'select pg_catalog.now() + ahead from clock';
+    do $$ begin
+      execute format('alter database %I set search_path = public, pg_catalog', current_database());
+    end $$""")
 with open("servers.log", "w") as log:
     servers = [
         subprocess.Popen(
@@ -89,6 +133,7 @@ try:
     for port in PORTS:
         wait_until_up(port)
     race()
+    midnight()
 finally:
     for server in servers:
         server.terminate()

@@ -4,6 +4,7 @@
 Each has the answer that the service gives today.
 
 - **Does a later mark change the explanation of a queue that's past?** No, because of rule 6. The reason goes by the marks that the two jobs had in the last queue that had both, so two that never waited together still compare as `never_waited_together`. Each side's `job` is shown as it is now, so its `urgent` may differ from the mark that decided.
+- **Should a queue that nobody read count as the last one?** It does, as in case 5 of the second review. If a job leads on Sunday, and its start only reaches the database after midnight, it's explained by Monday's figures, even if no queue was given on Monday.
 
 ## Rules that must always hold
 1. If my group outranks its sibling, all of our waiting jobs are ahead of all of theirs.
@@ -11,7 +12,7 @@ Each has the answer that the service gives today.
 3. A group's processor minutes are exactly those of the finished jobs beneath it. No job is lost or charged twice.
 4. Creating subgroups never improves a group's standing against its siblings.
 5. Every waiting job is in the queue, once.
-6. The explanation that I'm given for two jobs agrees with the last queue that had both, however often either has gone back.
+6. The explanation that I'm given for two jobs agrees with the last queue that had both, however often either has gone back, and even at Monday midnight.
 7. Nobody changes a group's shares but an administrator or the head of a group above it.
 8. Once an account has been given a new token, nothing more is saved with its last one.
 9. A group's held minutes are exactly those of the running jobs in and beneath it, however reports are repeated, delayed or raced.
@@ -57,3 +58,5 @@ Each has the answer that the service gives today.
 
 ### The clock
 - A jump in the database's clock refuses no write. If the clock is set back, the service's time stands still at that of its last write until the clock catches up.
+- A write is dated when its transaction begins, and a queue when it's read. If a job's departure is dated Sunday, but a queue gave it with Monday's figures before that was saved, its comparisons have Monday's too. Their `as_of` can then be after its `started_at`.
+- Reading the queue takes no turn, even at midnight, and never moves the service's time.

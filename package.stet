@@ -8,3 +8,6 @@ limits src/main.stet
   // One file says which rows a statement can reach. Plain SQL can reach any (stet doc POSTGRES).
   only src/access may use server/tables
   nobody may use db.unchecked
+
+  // All that a read may save is a note of the week that a queue was given in.
+  only src/queue_notes may use db.beside_the_request

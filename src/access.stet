@@ -147,3 +147,10 @@ Marks is tables.Shared { name = "earlier_mark" }
 pub fn marks() -> sql.Rows<Marks> { Marks.rows().read_only() }
 
 pub fn marks_to_add(_: Turn) -> sql.Writable<Marks, sql.Everyone> { Marks.rows() }
+
+pub type QueueNotes {}
+QueueNotes is tables.Shared { name = "queue_note" }
+
+pub fn queue_notes() -> sql.Rows<QueueNotes> { QueueNotes.rows().read_only() }
+
+pub fn queue_notes_to_save() -> sql.Writable<QueueNotes, sql.Everyone> { QueueNotes.rows() }

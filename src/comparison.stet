@@ -9,6 +9,7 @@ import ./group { Group }
 import ./history { History }
 import ./job { Job, JobId, JobView }
 import ./marks
+import ./queue_notes
 import ./ranking { Branch, Separation, Waiting }
 import ./timeline { Instant }
 import ./usage
@@ -58,13 +59,21 @@ fn compare(_: SignedIn<Caller>, edit tx: Tx, pair: Pair) -> Comparison {
   }
 
   (a, b) = (job.find(edit tx, pair.a), job.find(edit tx, pair.b))
-  occasion = Occasion(history.of(edit tx, a), history.of(edit tx, b), timeline.now(edit tx))
+  now = timeline.now(edit tx)
+  var occasion = Occasion(history.of(edit tx, a), history.of(edit tx, b), now)
+  revision = occasion.when.revision
+
+  // While one of them was leaving, a queue may have shown both in a later week.
+  both_arrived = max(a.arrived_revision, b.arrived_revision)
+  if revision < now.revision
+      and queue_notes.last_between(edit tx, both_arrived, revision) is some(noted) {
+    occasion.when.at = max(occasion.when.at, noted.at)
+  }
 
   var above = group.lineage(edit tx, a.group_id) + group.lineage(edit tx, b.group_id)
   above.sort_by_int(listed => listed.id)
   above.dedup()
 
-  revision = occasion.when.revision
   Comparison(
     Compared { job: a, was_urgent: marks.was_urgent(edit tx, a, revision) },
     Compared { job: b, was_urgent: marks.was_urgent(edit tx, b, revision) },

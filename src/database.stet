@@ -211,5 +211,9 @@ pub Migrations is db.Schema {
           primary key (job_id, replaced_revision))
         """,
     ),
+    db.step(
+      "create_queue_note",
+      "create table queue_note (revision bigint primary key, at timestamptz not null)",
+    ),
   ]
 }

@@ -5,6 +5,7 @@ import server/http { SignedIn }
 import server/verbs { Verbs }
 import ./access { Caller }
 import ./group { Group }
+import ./queue_notes
 import ./ranking { Ranking, Waiting }
 import ./timeline
 
@@ -21,16 +22,20 @@ data Queue is Json { as_of: Moment, waiting: Int, jobs: List<Waiting> }
 
 // There are no pages, since the order could change between two of them.
 fn show_queue(_: SignedIn<Caller>, request: http.Request, wanted: Wanted) -> Queue {
-  (now, groups, jobs) = db.snapshot(
-    tx => (
-      timeline.now(edit tx),
+  (now, needs_note, groups, jobs) = db.snapshot(tx => {
+    present = timeline.now(edit tx)
+    (
+      present,
+      queue_notes.is_needed(edit tx, present),
       tx.all<Group>("select * from {access.groups()} order by id"),
       tx.all<Waiting>("""
         select id, group_id, arrived_revision, urgent from {access.jobs()}
         where state = 'waiting' order by arrived_revision
         """),
     )
-  )
+  })
+
+  if needs_note { queue_notes.save(now) }
 
   request.compute(() => {
     var ranked = Ranking(groups, jobs, now.week()).queue()

@@ -15,6 +15,10 @@ pub fn now(edit tx: Tx) -> Instant {
   row.required(tx.one<Instant>("select revision, greatest(at, now()) as at from timeline"))
 }
 
+pub fn last_turn(edit tx: Tx) -> Instant {
+  row.required(tx.one<Instant>("select revision, at from timeline"))
+}
+
 // Shows that this transaction has its turn, so that what it reads from here on is still true when
 // it commits. Writing to an account, a group or a job needs one.
 pub check Turn { pub revision: Int, pub at: Moment }

@@ -125,3 +125,40 @@ test "however a job leaves at midnight, it's explained by the last queue that ha
     expect scene.queue_order() == "a" and compare_rivals().body == compared.body
   })
 }
+
+test "with no write under way, a queue has Monday's figures from midnight" {
+  with_server(() => {
+    add_rivals()
+    wait(midnight() - Clock.now())
+    expect scene.queue_order() == "a b" and compare_rivals().text_at("ahead") == "a"
+  })
+}
+
+test "a start that's sent after midnight is explained by Monday's figures, though nobody read them" {
+  with_server(() => {
+    add_rivals()
+    wait(midnight() - Clock.now())
+    scene.launch("b")
+    expect compare_rivals().json_at("started_out_of_turn") == "true"
+  })
+}
+
+test "a queue that's read while the clock is a year ahead changes no later queue or explanation" {
+  with_server(() => {
+    add_rivals()
+    move_clock(one_week * 52)
+    expect scene.queue_order() == "a b"
+    move_clock(-one_week * 52)
+    expect compare_rivals().text_at("ahead") == "b"
+
+    if each(false, true) {
+      submit("later", admin().get("/jobs/b").int_at("group_id"))
+      scene.launch("later")
+      expect admin().get("/comparison?a=a&b=later").text_at("ahead") == "later"
+    }
+
+    expect scene.queue_order() == "b a"
+    scene.launch("b")
+    expect compare_rivals().text_at("ahead") == "b"
+  })
+}

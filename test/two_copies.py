@@ -112,6 +112,16 @@ def midnight():
     assert compared["started_out_of_turn"] == (last[0] == "a"), (last, compared)
 
 
+def read_during_a_turn():
+    """Not even a week's first queue waits for a write that has its turn."""
+    sql("update clock set ahead = ahead + '8 days'")
+    command = ["psql", "-qAt", os.environ["DATABASE_URL"]]
+    with subprocess.Popen(command, stdin=subprocess.PIPE, stdout=subprocess.PIPE, text=True) as writer:
+        print("begin; select revision from timeline for update;", file=writer.stdin, flush=True)
+        assert writer.stdout.readline()
+        assert call(PORTS[0], "/queue")["as_of"].startswith("2100-01-12")
+
+
 # The copies find this now() ahead of Postgres's own, so that their clock can be moved.
 sql("""
     create table clock as select interval '0' as ahead;
@@ -134,6 +144,7 @@ try:
         wait_until_up(port)
     race()
     midnight()
+    read_during_a_turn()
 finally:
     for server in servers:
         server.terminate()

@@ -135,3 +135,26 @@ test "a head who is being replaced changes shares before that, or not at all" {
       == if statuses[1] == 204 { [["{physics}"], ["{science}"]] } else { [["{science}"]] }
   })
 }
+
+// ## Names
+
+// The statuses of creating a group, renaming another and creating an account, all with this name.
+fn try_name(name: Str, renamed_id: Int) -> [Int; 3] {
+  [
+    post_group(admin(), cluster, name, 1).status(),
+    admin().patch("/groups/{renamed_id}", json.object().put("name", name).finish()).status(),
+    admin()
+      .post("/accounts", json.object().put("name", name).put("role", "researcher").finish())
+      .status(),
+  ]
+}
+
+test "a name can't begin or end with white space, or have a control character" {
+  with_server(() => {
+    lab = add_group(add_group(cluster, "Science"), "Lab")
+    for name in ["B", "b", "Génie civil"] { expect try_name(name, lab) == [201, 204, 201] }
+    for name in ["B ", " B", "   ", "B\u{a0}", "B\nC", "B\tC"] {
+      expect try_name(name, lab) == [400, 400, 400]
+    }
+  })
+}

@@ -158,3 +158,32 @@ test "a name can't begin or end with white space, or have a control character" {
     }
   })
 }
+
+test "each space and control character is refused just where it should be, and its neighbors aren't" {
+  set_time_limit(5m)
+  with_server(() => {
+    lab = add_group(add_group(cluster, "Science"), "Lab")
+    for (first, last) in [
+      (0, 0x21),
+      (0x7e, 0xa1),
+      (0x167f, 0x1681),
+      (0x1fff, 0x200b),
+      (0x2027, 0x2030),
+      (0x205e, 0x2060),
+      (0x2fff, 0x3001),
+      (0xfeff, 0xfeff),
+    ] {
+      for code in first..=last {
+        is_control = code is 0..=0x1f | 0x7f..=0x9f
+        is_space = code is 0x20 | 0xa0 | 0x1680 | 0x2000..=0x200a | 0x2028 | 0x2029 | 0x202f
+          | 0x205f | 0x3000
+        c = Char.of(u32(code)) else panic("that's a character")
+        for (name, is_at_an_end) in [("{c}x", true), ("x{c}", true), ("x{c}x", false)] {
+          is_refused = is_control or (is_space and is_at_an_end)
+          expect (name, try_name(name, lab))
+            == (name, if is_refused { [400, 400, 400] } else { [201, 204, 201] })
+        }
+      }
+    }
+  })
+}

@@ -53,7 +53,7 @@ Each has the answer that the service gives today.
 - Everyone who's signed in sees every group and job.
 - A group can't be moved or deleted, and a finished job can't be changed. An idle group costs its siblings nothing.
 - There's no limit on the tree's depth, or on an account's requests.
-- Names have 1 to 100 characters. Accounts have different names, and so do siblings. They're compared exactly, so "Physics" and "physics " can be siblings. A name may have a line break, and an account's may be blank.
+- Names have 1 to 100 characters. Accounts have different names, and so do siblings. A stored name that a new one couldn't have stays as it is, and a `PATCH` may repeat it.
 - A new token ends an account's last one, which is also how to shut someone out. A write that was on its way gets 401, but a read may finish. Account 1 has only `ADMIN_TOKEN`.
 
 ### The clock

@@ -69,6 +69,8 @@ Each takes a bearer token, apart from `GET /healthz`. Anyone who has one may rea
 
 Shares are whole numbers from 1 to 10^9, and only matter between siblings. `own_shares`, which starts at 1, is what a group's own jobs have against its subgroups. A job's two figures are whole numbers from 1, with a product of 10^10 at most, and a start gets 409 if the cluster would then hold more than 10^13. The scheduler's reports are all safe to repeat. Groups and accounts come in pages of up to 1,000: pass a page's `next` as `after`.
 
+A new or changed name, of a group or an account, gets 400 if it begins or ends with Unicode white space, or has a control character. Names are compared exactly, so other look-alikes are allowed: "B", "b" and a Cyrillic "В" can be siblings, and so can two that differ by a zero-width space.
+
 A comparison is about the last queue that had both jobs, in any of their runs. So once either has started, it stays the same unless they wait together again, however they're marked since. It has:
 
 - `level`: the lowest group that has both jobs, and the `depth` at which they part, where faculties are at 1.

@@ -8,6 +8,7 @@ import server/http { Created, SignedIn }
 import server/owned
 import server/verbs { Verbs }
 import ./access { Administrator, Caller, Role }
+import ./names { NewName }
 
 pub fn add_routes(edit router: http.Router<Caller>) {
   router.read("GET /accounts", list_accounts)
@@ -23,9 +24,7 @@ fn list_accounts(_: SignedIn<Caller>, paging: owned.Wanted<1000>) -> Page<Accoun
   db.page<Account>(access.accounts(), "id", paging.page())
 }
 
-type Name = Text where 1 <= it.char_count() <= 100
-
-data NewAccount is Json { name: Name, role: Role }
+data NewAccount is Json { name: NewName, role: Role }
 data Added is Json, Row { id: Int }
 
 fn add_account(admin: Administrator, edit tx: Tx, new: NewAccount) -> Created<Added> {

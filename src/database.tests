@@ -185,3 +185,45 @@ test "a database from before marks keeps its queue, totals and explanations, and
     }
   })
 }
+
+// The writes of a build that took any name, in turns 1 to 5.
+const loose_names: [Sql] = [
+  "insert into account (name, role) values ('   ', 'researcher')",
+  """
+    insert into share_group (parent_id, name, head_id, creator_id, shares, own_shares)
+    values (1, 'B ', 2, 1, 1, 1), (1, 'B' || chr(10) || 'C', null, 1, 1, 1)
+    """,
+  """
+    insert into job (id, group_id, state, arrived_revision, arrived_at)
+    values ('y', 3, 'waiting', 4, now()), ('x', 2, 'waiting', 5, now())
+    """,
+  "update timeline set revision = 5, at = now()",
+]
+
+test "a stored name that would now be refused stays, and its group or account works as before" {
+  test_db.run(main.main, Migrations.steps[..23], inserts: loose_names, () => {
+    head = scene.with_token("head", admin().post("/accounts/2/token", "").text_at("token"))
+    expect scene.queue_order() == "x y"
+    expect head.get("/accounts").text_at("items.1.name") == "   "
+    expect head.get("/groups").text_at("items.2.name") == "B\nC"
+    explanation =
+      "Job x ranked ahead of job y at level 1, within Cluster: B  (0.00 faded minutes on 1 share) "
+        + "and B\nC (0.00 faded minutes on 1 share) had used the same for their shares, and "
+        + "between equal shares a tie goes to the older."
+    expect head.get("/comparison?a=x&b=y").text_at("explanation") == explanation
+
+    // Sending the name that it has isn't a change.
+    for body in [`{"own_shares":2}`, `{"name":"B ","own_shares":3}`] {
+      expect head.patch("/groups/2", body).status() == 204
+    }
+
+    expect head.patch("/groups/2", `{"name":"B  "}`).status() == 400
+    finish("x", 2, 10)
+    shown = head.get("/groups/2")
+    expect shown.text_at("name") == "B " and shown.int_at("own_shares") == 3
+
+    expect head.patch("/groups/2", `{"name":"C"}`).status() == 204
+    expect head.get("/groups/2").text_at("name") == "C"
+    expect head.get("/comparison?a=x&b=y").text_at("explanation") == explanation
+  })
+}

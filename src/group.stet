@@ -7,6 +7,7 @@ import ./standing { Shares, Standing }
 import ./timeline { Turn }
 import ./usage { Charge, Held, Minutes, Ticks, Usage, Week }
 
+// A stored name, which may be from before the stricter rule in names.stet.
 pub type Name = Text where 1 <= it.char_count() <= 100 and not it.is_blank()
 
 pub data Group is Row {

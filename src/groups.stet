@@ -10,6 +10,7 @@ import server/row
 import server/verbs { Verbs }
 import ./access { Caller }
 import ./group { Group, Name }
+import ./names { NewName }
 import ./standing { Shares }
 import ./timeline { Turn }
 import ./usage { Week }
@@ -72,7 +73,7 @@ fn show_group(_: SignedIn<Caller>, edit tx: Tx, id: Int) -> GroupView {
 
 pub data NewGroup is Json {
   parent_id: Int,
-  name: Name,
+  name: NewName,
   shares: Shares,
   own_shares: Shares = 1,
   head_id: Int? = none,
@@ -113,6 +114,8 @@ fn change_group(caller: SignedIn<Caller>, edit tx: Tx, id: Int, patch: http.Patc
     shares: current.shares,
     own_shares: current.own_shares,
   })
+
+  if name != current.name { names.check_new(name) }
 
   // A head divides the group's share, but doesn't decide how large it is, or who holds it.
   if shares != current.shares or head_id != current.head_id { access.check_manages(caller, above) }

@@ -51,6 +51,9 @@ call /jobs/deep/start -X POST | expect '.state == "running"'
 call '/comparison?a=j2&b=j20000' | expect '.b.held_minutes == 10000000000'
 call /jobs/deep/requeue -X POST | expect '.run == 2'
 call /groups/1 | expect '.held_minutes == 0'
+call '/jobs/deep/requeue?run=2' -X POST | expect '.run == 3'
+call '/jobs/deep/start?run=2' -X POST | expect '.state == "waiting"'
+call '/comparison?a=deep&b=j2' | expect '.ahead == "j2" and (.started_out_of_turn | not)'
 
 # Two jobs that have each gone back 100,000 times, or as many as RUNS says, and only met in run 1.
 runs=${RUNS:-100000}

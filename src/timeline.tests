@@ -74,14 +74,20 @@ fn last_queue_with_both() -> Reply {
 }
 
 // Reports b's departure to a slow database, behind some finishes for a third group.
-fn race_midnight(action: Str, finishes: Int, head_start: Duration, body: Str = "") -> Reply {
+fn race_midnight(
+  action: Str,
+  finishes: Int,
+  head_start: Duration,
+  body: Str = "",
+  reads_once: Bool = false,
+) -> Reply {
   third = add_group(cluster, "C")
   _ = tasks.map_index(finishes + 2, _ => scene.queue_order())  // This opens the connections.
   set_peer("sql", :slow(10ms))
   wait(midnight() - head_start - Clock.now())
 
   (last, _, _) = tasks.all(
-    last_queue_with_both,
+    () => if reads_once { admin().get("/queue") } else { last_queue_with_both() },
     () => tasks.map_index(finishes, at => scene.finish("c{at}", third, 1)),
     () => {
       wait(5ms)
@@ -123,6 +129,16 @@ test "however a job leaves at midnight, it's explained by the last queue that ha
     set_peer("sql", :ok)
     scene.restart_after(one_week)
     expect scene.queue_order() == "a" and compare_rivals().body == compared.body
+  })
+}
+
+test "a start that waits for a connection until Monday is explained by Sunday's queue, if that was the last" {
+  with_server(() => {
+    add_rivals()
+    last = race_midnight("start", finishes: 20, head_start: 100ms, reads_once: true)
+    expect Clock.now() > midnight() and last.text_at("jobs.0.id") == "b"
+    expect compare_rivals().text_at("ahead") == "b"
+    expect compare_rivals().json_at("started_out_of_turn") == "false"
   })
 }
 

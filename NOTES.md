@@ -4,7 +4,7 @@
 Each has the answer that the service gives today.
 
 - **Does a later mark change the explanation of a queue that's past?** No, because of rule 6. The reason goes by the marks that the two jobs had in the last queue that had both, so two that never waited together still compare as `never_waited_together`. Each side's `job` is shown as it is now, so its `urgent` may differ from the mark that decided.
-- **Should a queue that nobody read count as the last one?** It does, as in case 5 of the second review. If a job leads on Sunday, and its start only reaches the database after midnight, it's explained by Monday's figures, even if no queue was given on Monday.
+- **Should a queue that nobody read count as the last one?** It does, as in case 5 of the second review. If a job leads on Sunday, and its start only reaches the service after midnight, or is overtaken by a write that did, it's explained by Monday's figures, even if no queue was given on Monday.
 
 ## Rules that must always hold
 1. If my group outranks its sibling, all of our waiting jobs are ahead of all of theirs.
@@ -58,5 +58,5 @@ Each has the answer that the service gives today.
 
 ### The clock
 - A jump in the database's clock refuses no write. If the clock is set back, the service's time stands still at that of its last write until the clock catches up.
-- A write is dated when its transaction begins, and a queue when it's read. If a job's departure is dated Sunday, but a queue gave it with Monday's figures before that was saved, its comparisons have Monday's too. Their `as_of` can then be after its `started_at`.
+- A write is dated in the week that it reached the service, to within a round trip or two to the database, or that of the write before it if that's later. A queue is dated when it's read. If a job's departure is dated Sunday, but a queue gave it with Monday's figures before that was saved, its comparisons have Monday's too. Their `as_of` can then be after its `started_at`.
 - Reading the queue takes no turn, even at midnight, and never moves the service's time.

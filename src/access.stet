@@ -30,27 +30,32 @@ pub type Administrator = Staff<Caller>
 pub const first_admin_id = 1
 
 // An account, and the token that it signed in with. That's none for ADMIN_TOKEN.
-pub type Caller { pub readonly account_id: Int, token_hash: [u8; 32]? }
+pub type Caller {
+  pub readonly account_id: Int,
+  token_hash: [u8; 32]?,
+  arrived: MonotonicTime,  // When its request reached this copy.
+}
 
 data TokenOwner is Row { id: Int, role: Role }
 
 // The first administrator's token is a setting. Every other is stored, as its hash.
 pub fn sign_in(request: http.SignInRequest, admin_token: keys.Key) -> auth.SignIn<Caller> {
+  arrived = Clock.monotonic()
   proof = auth.verify_key("ADMIN_TOKEN", request.bearer(), admin_token) catch e {
     return auth.key_unavailable(e)
   }
 
   if proof is not none {
-    admin = Caller { account_id: first_admin_id, token_hash: none }
+    admin = Caller { account_id: first_admin_id, token_hash: none, arrived }
     return auth.by_proof_lookup_with_id(proof, _ => :found(admin, Int(Role.administrator)), name_of)
   }
 
-  auth.by_hash_with_id(request.bearer(), find_caller, name_of)
+  auth.by_hash_with_id(request.bearer(), hash => find_caller(hash, arrived), name_of)
 }
 
-fn find_caller(take hash: [u8; 32]) -> auth.LookupResult<Caller> {
+fn find_caller(take hash: [u8; 32], arrived: MonotonicTime) -> auth.LookupResult<Caller> {
   owner = Accounts.whole().find_by_token<TokenOwner>("token_hash", hash) else return :unknown
-  :found(Caller { account_id: owner.id, token_hash: hash }, Int(owner.role))
+  :found(Caller { account_id: owner.id, token_hash: hash, arrived }, Int(owner.role))
 }
 
 // The library keeps idempotency keys under this name, so it's the same for each of their tokens.
@@ -58,7 +63,7 @@ fn name_of(caller: Caller) -> Text { "{caller.account_id}" }
 
 // Takes the caller's turn. Call this before reading anything that the write depends on.
 pub fn begin_write(edit tx: Tx, caller: SignedIn<Caller>) -> Turn {
-  turn = timeline.take_turn(edit tx)
+  turn = timeline.take_turn(edit tx, caller.id.arrived)
   check_token(edit tx, caller)
   turn
 }

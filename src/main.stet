@@ -32,7 +32,7 @@ claim before access.jobs_to_mark inside db.change { is_still_signed_in() }
 
 spec fn is_still_signed_in() -> Bool {
   timeline.take_turn returned _
-    and after timeline.take_turn(_) returned _ { access.check_token returned _ }
+    and after timeline.take_turn(_, _) returned _ { access.check_token returned _ }
 }
 
 claim never uses access.groups_to_change except [group.save, groups.insert_group]
@@ -44,7 +44,7 @@ claim before group.save(_, _, was, changed) inside db.change {
   keeps_grant = changed.shares == was.shares and changed.head_id == was.head_id
   is_only_use = keeps_grant and changed.name == was.name and changed.own_shares == was.own_shares
   is_only_use
-    or (timeline.take_turn returned _ and after timeline.take_turn(_) returned _ {
+    or (timeline.take_turn returned _ and after timeline.take_turn(_, _) returned _ {
       any group.lineage(_, _) returned line {
         line.last() == was
           and caller_manages(if keeps_grant { line } else { line[..line.size - 1] })
@@ -75,7 +75,7 @@ claim before group.save(_, _, was, changed) inside db.change {
 
 // A new sibling would dilute a group's share, so it takes the same rights as changing that.
 claim before groups.insert_group(_, _, new, _) inside db.change {
-  timeline.take_turn returned _ and after timeline.take_turn(_) returned _ {
+  timeline.take_turn returned _ and after timeline.take_turn(_, _) returned _ {
     any group.lineage(_, id) returned line { id == new.parent_id and caller_manages(line) }
   }
 }
@@ -85,7 +85,7 @@ claim before groups.insert_group(_, _, new, _) inside db.change {
 claim never uses access.jobs_to_mark except [marks.save]
 
 claim before marks.save(_, _, known, _) inside db.change {
-  timeline.take_turn returned _ and after timeline.take_turn(_) returned _ {
+  timeline.take_turn returned _ and after timeline.take_turn(_, _) returned _ {
     (any job.find(_, _) returned found { found == known })
       and any group.lineage(_, id) returned line { id == known.group_id and caller_manages(line) }
   }

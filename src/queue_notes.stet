@@ -1,6 +1,6 @@
 // Which week's figures a queue was given with, where the turns' times don't show it.
 //
-// A turn is dated when its transaction begins, but nobody sees it until it commits. So a job can
+// A turn is dated when its write begins, but nobody sees it until it commits. So a job can
 // leave in a turn of Sunday's, and still be in a queue that's given on Monday. That queue leaves a
 // note for the job's comparisons. It takes no turn, so it neither waits for writes nor holds them
 // up.

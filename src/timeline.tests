@@ -153,7 +153,7 @@ test "with no write under way, a queue has Monday's figures from midnight" {
 test "a start that's sent after midnight is explained by Monday's figures, though nobody read them" {
   with_server(() => {
     add_rivals()
-    wait(midnight() - Clock.now())
+    wait(midnight() + 10ms - Clock.now())
     scene.launch("b")
     expect compare_rivals().json_at("started_out_of_turn") == "true"
   })

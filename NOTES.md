@@ -3,8 +3,7 @@
 ## Open questions
 Each has the answer that the service gives today.
 
-- **Does a later mark change the explanation of a queue that's past?** No, because of rule 6. The reason goes by the marks that the two jobs had in the last queue that had both, so two that never waited together still compare as `never_waited_together`. Each side's `job` is shown as it is now, so its `urgent` may differ from the mark that decided.
-- **Should a queue that nobody read count as the last one?** It does, as in case 5 of the second review. If a job leads on Sunday, and its start only reaches the service after midnight, or is overtaken by a write that did, it's explained by Monday's figures, even if no queue was given on Monday.
+- **Should a queue that nobody read count as the last one?** It does, as in case 5 of the second review. Say a job leads on Sunday, and its start reaches the service after midnight, or is overtaken by a write that did. It's explained by Monday's figures, even if the last queue that anyone was given was Sunday's.
 
 ## Rules that must always hold
 1. If my group outranks its sibling, all of our waiting jobs are ahead of all of theirs.
@@ -45,6 +44,7 @@ Each has the answer that the service gives today.
 
 ### Explanations
 - An explanation gives faded minutes to two places, or exactly if the rounded figures wouldn't bear it out. It only mentions a side's held minutes if it had some.
+- A later mark doesn't change the explanation of a queue that's past. The reason goes by the marks that the two jobs had in the last queue that had both, so two that never waited together still compare as `never_waited_together`. Each side's `job` is shown as it is now, so its `urgent` may differ from the mark that decided.
 - A start is explained by the standings just before it was reported, so the scheduler should report it promptly.
 - A job whose requeue overtakes its start never left the queue in that run, so it didn't start out of turn, and no explanation changes.
 - A job that finishes with no start reported didn't start out of turn, as the other job may have started unreported too.

@@ -33,6 +33,7 @@ The last reply's `explanation` is:
 - **A lower `GROUPS_PER_HEAD` bounds how much one head's nesting can slow everyone.** All writes wait while a job is charged or its hold changes, at about 0.4 ms a level. So at the bottom of 1,000 nested groups, each start, requeue or finish can hold them up for 0.4 s.
 - **To upgrade from a build without holds, stop all of its copies first.** It won't start on that database again. The jobs that are there have no figures, and are in run 1.
 - **Upgrade every copy before heads mark jobs.** A build without marks still runs on the database, and keeps the marks, but its queues and comparisons ignore them.
+- **Upgrade every copy from a build that refuses a waiting job's requeue.** Such a build still runs on the database, but its queues can contradict their explanations at Monday midnight, and it gives 500 for a comparison of a job whose requeue overtook its start. Have the scheduler give `?run=` first.
 
 ### For a scheduler
 
@@ -71,7 +72,7 @@ Shares are whole numbers from 1 to 10^9, and only matter between siblings. `own_
 
 A new or changed name, of a group or an account, gets 400 if it begins or ends with Unicode white space, or has a control character. Names are compared exactly, so other look-alikes are allowed: "B", "b" and a Cyrillic "В" can be siblings, and so can two that differ by a zero-width space.
 
-A comparison is about the last queue that had both jobs, in any of their runs. So once either has started, it stays the same unless they wait together again, however they're marked since. It has:
+A comparison is about the last queue that had both jobs, in any of their runs. So once either has started, it stays the same unless they wait together again, however they're marked since. If a job was leaving at Monday midnight, that queue is in the week of the last one that was given with it. To know which, `GET /queue` saves a small note when it's in a later week than the last write, without waiting for writes. A comparison has:
 
 - `level`: the lowest group that has both jobs, and the `depth` at which they part, where faculties are at 1.
 - `ahead`: the id of the job that ranked ahead.
@@ -96,7 +97,7 @@ Below, a *line* is a group and all those above it, from the whole cluster down. 
 
 **A comparison** (`Occasion.new`, `Comparison.new` and `ranking.separate`)
 
-- Among the waits that were read for the two jobs, however many, it picks the last point at which both were waiting, and `as_of` is that time. It says `never_waited_together` exactly when there's no such point.
+- Among the waits that were read for the two jobs, however many, it picks the last point at which both were waiting, and its time. It says `never_waited_together` exactly when there's no such point. That `as_of` is this time, or that of a later queue which showed both as one was leaving, is only tested.
 - Its `level`, `ahead` and `reason`, and each side's group, shares, faded use and held minutes, are true of the groups that were read for that point. That it uses each job's right group and age, and the mark that the job had then, is only tested (`as_waiting`).
 - `started_out_of_turn` is true exactly when the job that was behind ended its wait at that point, by starting.
 - It puts the same job ahead as the whole queue does, given the same groups, marks and week, though it needs only the groups above its two jobs.
@@ -115,12 +116,17 @@ Below, a *line* is a group and all those above it, from the whole cluster down. 
 - `group.holding` refuses a change exactly when a group would hold more than 10^13, so it never refuses to end a hold.
 - A running job costs a group the same standing wherever beneath it the job is.
 
-**A run** (`Job.started` and `Job.requeued`)
+**A submission** (`jobs.submit_job`)
+
+- One that gets 201 returns a waiting or running job, with the group and figures that were sent.
+
+**A run** (`Job.started`, `Job.requeued` and their routes)
 
 - A start or a requeue for an earlier run leaves the job as it is, and so does a second start in one run. One for a later run is refused.
 - Otherwise a start is accepted exactly when the job is waiting, and a requeue exactly when it's waiting or running.
 - A requeue leaves the job waiting in its next run, with no `started_at`, and with the same age and minutes.
-- A waiting job's start and requeue are both accepted in either order, and leave it waiting in its next run. Repeats of them change nothing.
+- Those two functions accept a waiting job's start and requeue in either order, and leave it waiting in its next run. Repeats of them change nothing.
+- Unless it names an earlier run, a start that gets 200 returns a job whose present run has started, and a requeue that gets 200 returns a waiting one.
 
 **Who may change a group** (the top of src/main.stet, for every route)
 
@@ -156,8 +162,10 @@ The rules about who may write rely on src/access.stet to identify the caller, an
 
 - Loading and saving rows, including a group's earlier versions and a job's waits and earlier marks, and the routes' passing them to the proved functions. Random histories are compared with a plain model: each queue, the totals, the holds, and each comparison's winner, reason, level, figures and `started_out_of_turn`, even after its jobs have left the queue, gone back or been marked again.
 - The words of each `explanation` and that its figures bear it out, the time that's picked for jobs that never waited together, showing faded use as minutes, and the queue's `limit`.
-- Submitting, canceling and finishing a job, which figures a submission may have, and which bodies a mark may have.
-- That a database from before holds and runs, or from before marks, keeps its queue, totals and comparisons.
+- Submitting, canceling and finishing a job, which figures a submission may have, which bodies a mark may have, and which names are allowed. That a reused id gets `job_ended`, and a report with no run gets `run_needed`.
+- That a requeue which overtakes its start changes no explanation.
+- That a job which is leaving at Monday midnight is explained by the last queue that was given with it, even by another copy.
+- That a database from before holds and runs, from before marks, or with names that are now refused, keeps its queue, totals and comparisons.
 - Signing in, who may report jobs and manage accounts, and that a change which is allowed is accepted.
 - That writes take turns. A job is charged once, and each of its holds begins and ends once, despite repeats, races, crashes and lost replies, and with two copies running. A head who is being replaced changes shares or marks a job before that, or not at all, and likewise for a write whose token is being replaced.
 - That time stands still if the clock is set back.

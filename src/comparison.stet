@@ -66,8 +66,9 @@ fn compare(_: SignedIn<Caller>, edit tx: Tx, pair: Pair) -> Comparison {
   // While one of them was leaving, a queue may have shown both in a later week.
   both_arrived = max(a.arrived_revision, b.arrived_revision)
   if revision < now.revision
-      and queue_notes.last_between(edit tx, both_arrived, revision) is some(noted) {
-    occasion.when.at = max(occasion.when.at, noted.at)
+      and queue_notes.last_between(edit tx, both_arrived, revision) is some(noted)
+      and noted.week() > occasion.when.week() {
+    occasion.when.at = noted.at
   }
 
   var above = group.lineage(edit tx, a.group_id) + group.lineage(edit tx, b.group_id)

@@ -178,3 +178,14 @@ test "a queue that's read while the clock is a year ahead changes no later queue
     expect compare_rivals().text_at("ahead") == "b"
   })
 }
+
+test "a queue that's read while the clock is a day ahead doesn't date a later start" {
+  with_server(() => {
+    add_rivals()
+    move_clock(25h)
+    expect scene.queue_order() == "a b"
+    move_clock(-24h)
+    scene.launch("a")
+    expect compare_rivals().text_at("as_of") == compare_rivals().text_at("a.job.started_at")
+  })
+}

@@ -1,7 +1,7 @@
 import keys
 import tasks
 import server/scenarios { anonymous, wait }
-import ./scene { add_group, add_person, admin, cluster, submit, with_server }
+import ./scene { add_group, add_person, admin, cluster, is_conflict, submit, with_server }
 
 with scenarios
 with Keys, keys.KeyChecks = scene.secrets()
@@ -11,7 +11,7 @@ test "an administrator adds an account, under a name of its own" {
     ann = `{"name":"ann","role":"researcher"}`
     expect anonymous().post("/accounts", ann).status() == 401
     expect admin().post("/accounts", ann).status() == 201
-    expect admin().post("/accounts", ann).text_at("code") == "name_taken"
+    expect is_conflict(admin().post("/accounts", ann), "name_taken")
   })
 }
 
@@ -25,7 +25,7 @@ test "only administrators hand out tokens, and a new token ends the last one" {
     expect admin().post("/accounts/{ann.id}/token", "").status() == 201
     expect ann.client.get("/accounts").status() == 401
     expect admin().post("/accounts/99/token", "").status() == 404
-    expect admin().post("/accounts/1/token", "").text_at("code") == "token_is_a_setting"
+    expect is_conflict(admin().post("/accounts/1/token", ""), "token_is_a_setting")
   })
 }
 

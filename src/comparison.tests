@@ -1,11 +1,12 @@
 import keys
-import server/scenarios { Reply }
-import ./scene { add_group, admin, cluster, finish, launch, mark, requeue, submit, with_server }
+import server/scenarios
+import ./scene {
+  add_group, admin, ask, cancel, cluster, finish, launch, mark, post_report, requeue, submit,
+  with_server,
+}
 
 with scenarios
 with Keys, keys.KeyChecks = scene.secrets()
-
-fn ask(a: Str, b: Str) -> Reply { admin().get("/comparison?a={a}&b={b}") }
 
 // Also checks that the answer is the same whichever job is named first.
 fn verdict(a: Str, b: Str) -> Text {
@@ -87,7 +88,7 @@ test "its figures are as of when the first job left the queue, or now if both ar
     (first, second) = each(("a", "b"), ("b", "a"))
     match each("start", "cancel", "finish") {
       "finish" => finish(first, cluster, 1)
-      action => expect admin().post("/jobs/{first}/{action}", "").status() == 200
+      action => expect post_report(first, action).status() == 200
     }
 
     scene.restart_after(2h)
@@ -106,11 +107,11 @@ test "it explains a start by the queue at the time, whatever has changed since" 
     explained = ask("s", "a").text_at("explanation")
 
     // A scheduler needn't report the start. A job's own minutes still don't count against it.
-    if each(true, false) { _ = admin().post("/jobs/a/start", "") }
+    if each(true, false) { launch("a") }
     finish("a", arts, 9000)
     _ = admin().patch("/groups/{science}", `{"shares":50}`)
     scene.restart_after(scene.one_week)
-    _ = admin().post("/jobs/s/start", "")
+    launch("s")
     finish("s", science, 1)
 
     expect verdict("s", "a") == "a less_use_per_share 1 Cluster"
@@ -122,8 +123,8 @@ test "it explains a start by the queue at the time, whatever has changed since" 
 test "it says when the scheduler didn't follow the queue" {
   with_server(() => {
     for id in ["first", "backfilled", "canceled"] { submit(id, cluster) }
-    _ = admin().post("/jobs/backfilled/start", "")
-    _ = admin().post("/jobs/canceled/cancel", "")
+    launch("backfilled")
+    cancel("canceled")
     expect verdict("first", "backfilled") == "first submitted_first 1 Cluster"
     expect ask("first", "backfilled").json_at("started_out_of_turn") == "true"
     expect ask("first", "backfilled").contains("The scheduler started job backfilled first anyway.")
@@ -143,7 +144,7 @@ test "a job whose start was never reported isn't said to have started out of tur
 test "neither of two jobs is ahead if they never waited together" {
   with_server(() => {
     submit("early", add_group(cluster, "Science"))
-    _ = admin().post("/jobs/early/start", "")
+    launch("early")
     arts = add_group(cluster, "Arts", each(1, 2))  // With 2 shares, it would have been ahead.
     submit("late", arts)
     finish("unqueued", arts, 5)
@@ -175,9 +176,9 @@ test "a job that has gone back is compared in whichever of its runs last met the
     launch("y")
     as_of = ask("x", "y").text_at("as_of")
     scene.restart_after(1h)
-    _ = admin().post("/jobs/x/cancel", "")
+    cancel("x")
     submit("z", cluster)
-    _ = admin().post("/jobs/z/cancel", "")
+    cancel("z")
     submit("w", cluster)
     expect verdict("y", "w") == "null never_waited_together 1 Cluster"
 
@@ -202,7 +203,7 @@ test "a start out of turn is only told of until the two jobs wait together again
     expect ask("first", "backfilled").json_at("started_out_of_turn") == "false"
 
     action = each("start", "cancel")
-    expect scene.post_run("backfilled", action, 2).status() == 200
+    expect post_report("backfilled", action, 2).status() == 200
     expect ask("first", "backfilled").json_at("started_out_of_turn") == "{action == "start"}"
   })
 }

@@ -3,7 +3,9 @@ import sql
 import server/scenarios
 import server/test_db
 import ./main
-import ./scene { add_group, admin, cluster, finish, submit, with_server }
+import ./scene {
+  add_group, admin, ask, ask_as, cluster, faded_minutes_of, finish, minutes_of, submit, with_server,
+}
 
 with scenarios
 with Keys, keys.KeyChecks = scene.secrets()
@@ -101,30 +103,28 @@ const old_writes: [Sql] = [
 test "a database from before holds and runs keeps its queue, totals and comparisons" {
   test_db.run(main.main, Migrations.steps[..15], inserts: old_writes, () => {
     expect scene.queue_order() == "a s" and scene.held_by([1, 2, 3]) == [0, 0, 0]
-    science = admin().get("/groups/2")
-    expect science.int_at("processor_minutes") == 900 and science.json_at("faded_minutes") == "900"
+    expect minutes_of([2]) == [900] and faded_minutes_of(2) == "900"
     for id in ["s", "running", "canceled", "finished"] {
       shown = admin().get("/jobs/{id}")
       expect shown.int_at("run") == 1 and shown.json_at("processors") == "null"
     }
 
     fields = ["ahead", "reason", "started_out_of_turn", "a.faded_minutes", "a.held_minutes"]
-    for (pair, expected) in [
-      ("a=s&b=a", `"a" "less_use_per_share" false 900 0`),
-      ("a=s&b=running", `"s" "more_shares" true 0 0`),
-      ("a=s&b=canceled", `"s" "more_shares" false 0 0`),
-      ("a=finished&b=a", `"finished" "more_shares" false 0 0`),
-      ("a=finished&b=running", `null "never_waited_together" false 0 0`),
+    for (a, b, expected) in [
+      ("s", "a", `"a" "less_use_per_share" false 900 0`),
+      ("s", "running", `"s" "more_shares" true 0 0`),
+      ("s", "canceled", `"s" "more_shares" false 0 0`),
+      ("finished", "a", `"finished" "more_shares" false 0 0`),
+      ("finished", "running", `null "never_waited_together" false 0 0`),
     ] {
-      reply = admin().get("/comparison?{pair}")
+      reply = ask(a, b)
       expect fields.map(field => reply.json_at(field)).join(" ") == expected
     }
 
-    past = "/comparison?a=running&b=canceled"
-    as_of = admin().get(past).text_at("as_of")
+    as_of = ask("running", "canceled").text_at("as_of")
     scene.requeue("running")
     expect scene.queue_order() == "running a s" and scene.held_by([1, 2, 3]) == [0, 0, 0]
-    expect admin().get(past).text_at("as_of") == as_of
+    expect ask("running", "canceled").text_at("as_of") == as_of
   })
 }
 
@@ -156,8 +156,7 @@ const unmarked_writes: [Sql] = [
 test "a database from before marks keeps its queue, totals and explanations, and takes a mark" {
   test_db.run(main.main, Migrations.steps[..21], inserts: old_writes + unmarked_writes, () => {
     expect scene.queue_order() == "running a last s" and scene.held_by([1, 2, 3]) == [100, 0, 100]
-    science = admin().get("/groups/2")
-    expect science.int_at("processor_minutes") == 900 and science.json_at("faded_minutes") == "900"
+    expect minutes_of([2]) == [900] and faded_minutes_of(2) == "900"
     for id in ["s", "a", "last", "held", "running", "canceled", "finished"] {
       expect not scene.is_urgent(id)
     }
@@ -168,20 +167,22 @@ test "a database from before marks keeps its queue, totals and explanations, and
       expect scene.queue_order() == "last running a s"
     }
 
-    for (pair, expected) in [
-      ("a=running&b=canceled", "Job running ranked ahead of job canceled {oldest}"),
+    for (a, b, expected) in [
+      ("running", "canceled", "Job running ranked ahead of job canceled {oldest}"),
       (
-        "a=a&b=held",
+        "a",
+        "held",
         "Job a ranked ahead of job held {oldest} The scheduler started job held first anyway.",
       ),
       (
-        "a=s&b=running",
+        "s",
+        "running",
         "Job running ranked ahead of job s at level 1, within Cluster: Arts (0.00 faded and 100 "
           + "held minutes on 40 shares) had used less per share than Science (900.00 faded "
           + "minutes on 60 shares).",
       ),
     ] {
-      expect admin().get("/comparison?{pair}").text_at("explanation") == expected
+      expect ask(a, b).text_at("explanation") == expected
     }
   })
 }
@@ -210,7 +211,7 @@ test "a stored name that would now be refused stays, and its group or account wo
       "Job x ranked ahead of job y at level 1, within Cluster: B  (0.00 faded minutes on 1 share) "
         + "and B\nC (0.00 faded minutes on 1 share) had used the same for their shares, and "
         + "between equal shares a tie goes to the older."
-    expect head.get("/comparison?a=x&b=y").text_at("explanation") == explanation
+    expect ask_as(head, "x", "y").text_at("explanation") == explanation
 
     // Sending the name that it has isn't a change.
     for body in [`{"own_shares":2}`, `{"name":"B ","own_shares":3}`] {
@@ -224,6 +225,6 @@ test "a stored name that would now be refused stays, and its group or account wo
 
     expect head.patch("/groups/2", `{"name":"C"}`).status() == 204
     expect head.get("/groups/2").text_at("name") == "C"
-    expect head.get("/comparison?a=x&b=y").text_at("explanation") == explanation
+    expect ask_as(head, "x", "y").text_at("explanation") == explanation
   })
 }

@@ -2,7 +2,7 @@ import keys
 import tasks
 import server/scenarios { anonymous }
 import server/test_db
-import ./scene { add_group, add_person, admin, cluster, post_group, with_server }
+import ./scene { add_group, add_person, admin, cluster, is_conflict, post_group, with_server }
 
 with scenarios
 with Keys, keys.KeyChecks = scene.secrets()
@@ -33,7 +33,7 @@ test "a group needs a parent, a name of its own, some shares and a head who exis
   with_server(() => {
     science = add_group(cluster, "Science", 1)
     expect post_group(admin(), 99, "Arts", 1).status() == 404
-    expect post_group(admin(), cluster, "Science", 1).text_at("code") == "name_taken"
+    expect is_conflict(post_group(admin(), cluster, "Science", 1), "name_taken")
     expect post_group(admin(), cluster, "Arts", 1, 99).text_at("code") == "unknown_head"
     for name in ["", " ", "a\u{0}b", "a".repeat(101)] {
       expect post_group(admin(), cluster, name, 1).status() == 400
@@ -52,7 +52,7 @@ test "a head has a quota of groups, and an administrator has none" {
     dean = add_person("dean")
     science = add_group(cluster, "Science", 1, head_id: dean.id)
     expect post_group(dean.client, science, "Physics", 1).status() == 201
-    expect post_group(dean.client, science, "Biology", 1).text_at("code") == "too_many_groups"
+    expect is_conflict(post_group(dean.client, science, "Biology", 1), "too_many_groups")
     expect post_group(admin(), science, "Biology", 1).status() == 201
   })
 }
@@ -86,7 +86,7 @@ test "a change can't move a group, or give it what a new one couldn't have" {
   with_server(() => {
     science = "/groups/{add_group(cluster, "Science")}"
     _ = add_group(cluster, "Arts")
-    expect admin().patch(science, `{"name":"Arts"}`).text_at("code") == "name_taken"
+    expect is_conflict(admin().patch(science, `{"name":"Arts"}`), "name_taken")
     for body in [`{"parent_id":3}`, `{"shares":0}`, `{"head_id":99}`] {
       expect admin().patch(science, body).status() == 400
     }

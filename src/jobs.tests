@@ -3,8 +3,9 @@ import tasks
 import time
 import server/scenarios { wait }
 import ./scene {
-  add_group, add_person, admin, cluster, finish, held_by, is_conflict, one_week, post_finish,
-  post_job, post_run, requeue, launch, submit, with_server,
+  add_group, add_person, admin, ask, cancel, cluster, faded_minutes_of, finish, held_by,
+  is_conflict, launch, minutes_of, one_week, post_finish, post_job, post_report, requeue, submit,
+  with_server,
 }
 
 with scenarios
@@ -15,15 +16,15 @@ test "a waiting job starts or is canceled, and a repeated report changes nothing
     lab = add_group(cluster, "Lab")
     for id in ["a", "b"] { submit(id, lab) }
     expect admin().get("/jobs/a").text_at("state") == "waiting"
-    (started, canceled) = (admin().post("/jobs/a/start", ""), admin().post("/jobs/b/cancel", ""))
+    (started, canceled) = (post_report("a", "start"), post_report("b", "cancel"))
     expect started.text_at("state") == "running" and canceled.text_at("state") == "canceled"
 
     wait(1s)
     expect post_job("a", lab).body == started.body
-    expect admin().post("/jobs/a/start", "").body == started.body
-    expect admin().post("/jobs/b/cancel", "").body == canceled.body
-    expect admin().post("/jobs/a/cancel", "").text_at("code") == "not_waiting"
-    expect admin().post("/jobs/b/start", "").text_at("code") == "not_waiting"
+    expect post_report("a", "start").body == started.body
+    expect post_report("b", "cancel").body == canceled.body
+    expect is_conflict(post_report("a", "cancel"), "not_waiting")
+    expect is_conflict(post_report("b", "start"), "not_waiting")
   })
 }
 
@@ -31,8 +32,8 @@ test "a job needs an id that fits in a path, and has one group" {
   with_server(() => {
     submit("12.head-node_3:a", add_group(cluster, "Lab"))
     expect admin().get("/jobs/12.head-node_3:a").status() == 200
-    expect post_job("12.head-node_3:a", cluster).text_at("code") == "other_group"
-    expect post_job("b", 99).status() == 404 and admin().post("/jobs/b/start", "").status() == 404
+    expect is_conflict(post_job("12.head-node_3:a", cluster), "other_group")
+    expect post_job("b", 99).status() == 404 and post_report("b", "start").status() == 404
     for id in ["", "..", "a/b", "a b", "a".repeat(101)] {
       expect post_job(id, cluster).status() == 400
     }
@@ -73,8 +74,8 @@ test "a job has both figures or neither, from 1 up to a product of 10^10" {
 test "a job can't be submitted again with other figures" {
   with_server(() => {
     for id in ["waiting", "running", "canceled"] { submit(id, cluster, (10, 100)) }
-    _ = admin().post("/jobs/running/start", "")
-    _ = admin().post("/jobs/canceled/cancel", "")
+    launch("running")
+    cancel("canceled")
     for id in ["waiting", "running", "canceled"] {
       if id != "canceled" { submit(id, cluster, (10, 100)) }
       code = if id == "canceled" { "job_ended" } else { "other_figures" }
@@ -88,7 +89,7 @@ test "a job can't be submitted again with other figures" {
     }
 
     submit("bare", cluster)
-    expect post_job("bare", cluster, (1, 1)).status() == 409
+    expect is_conflict(post_job("bare", cluster, (1, 1)), "other_figures")
   })
 }
 
@@ -115,16 +116,12 @@ test "the scheduler reports jobs, and not even their group's head may" {
   })
 }
 
-fn minutes_of(groups: [Int]) -> List<Int> {
-  groups.map(id => admin().get("/groups/{id}").int_at("processor_minutes"))
-}
-
 test "a finished job is charged once, to its group and to each one above it" {
   with_server(() => {
     (science, arts) = (add_group(cluster, "Science"), add_group(cluster, "Arts"))
     physics = add_group(science, "Physics")
     submit("canceled", science)
-    _ = admin().post("/jobs/canceled/cancel", "")
+    cancel("canceled")
     finish("canceled", science, 7)
 
     now = Clock.now()
@@ -132,9 +129,9 @@ test "a finished job is charged once, to its group and to each one above it" {
       expect post_finish("a", physics, 100, now).text_at("state") == "finished"
     }
 
-    expect post_finish("a", physics, 99, now).text_at("code") == "already_finished"
-    expect post_finish("a", physics, 100, now - 1s).text_at("code") == "already_finished"
-    expect post_finish("a", arts, 100, now).text_at("code") == "other_group"
+    expect is_conflict(post_finish("a", physics, 99, now), "already_finished")
+    expect is_conflict(post_finish("a", physics, 100, now - 1s), "already_finished")
+    expect is_conflict(post_finish("a", arts, 100, now), "other_group")
     expect minutes_of([cluster, science, physics, arts]) == [107, 107, 100, 0]
     expect admin().get("/groups/{science}").int_at("own_processor_minutes") == 7
   })
@@ -153,10 +150,10 @@ test "use fades from the week in which the job finished, and recorded minutes do
   with_server(() => {
     finish("new", cluster, 100)
     expect post_finish("late", cluster, 100, Clock.now() - one_week * 2).status() == 200
-    expect admin().get("/groups/{cluster}").json_at("faded_minutes") == "125"
+    expect faded_minutes_of(cluster) == "125"
 
     scene.restart_after(one_week)
-    expect admin().get("/groups/{cluster}").json_at("faded_minutes") == "62.5"
+    expect faded_minutes_of(cluster) == "62.5"
     expect minutes_of([cluster]) == [200]
   })
 }
@@ -211,7 +208,7 @@ test "a canceled job's id can't be submitted again, though the job can still fin
   with_server(() => {
     (lab, other) = (add_group(cluster, "Lab"), add_group(cluster, "Other"))
     submit("x", lab, (10, 100))
-    canceled = admin().post("/jobs/x/cancel", "")
+    canceled = post_report("x", "cancel")
     for group_id in [lab, other, 99] {
       for figures in [some((10, 100)), some((90, 100)), none] {
         expect is_conflict(post_job("x", group_id, figures), "job_ended")
@@ -258,7 +255,7 @@ test "only a running job holds minutes, in its group and each one above it" {
     expect held_by(groups) == [0, 0, 0, 0]
 
     for id in ["p", "p", "s", "bare"] { launch(id) }
-    _ = admin().post("/jobs/canceled/cancel", "")
+    cancel("canceled")
     finish("unstarted", physics, 0)
     expect held_by(groups) == [1006, 1006, 1000, 0] and minutes_of(groups) == [0, 0, 0, 0]
 
@@ -277,11 +274,11 @@ test "a hold neither fades nor lapses, and the job may use more than it held" {
     submit("s1", science, (10, 100))
     launch("s1")
     scene.restart_after(one_week)
-    expect admin().get("/groups/{science}").json_at("faded_minutes") == "300"
+    expect faded_minutes_of(science) == "300"
     expect held_by([science]) == [1000]
 
     finish("s1", science, 5000)
-    expect admin().get("/groups/{science}").json_at("faded_minutes") == "5300"
+    expect faded_minutes_of(science) == "5300"
     expect minutes_of([science]) == [5600] and held_by([science]) == [0]
   })
 }
@@ -297,8 +294,7 @@ test "a start that would take the cluster's holds past 10^13 leaves its job wait
     lab = add_group(cluster, "Lab")
     submit("small", lab, (1, 1))
     submit("bare", lab)
-    refused = admin().post("/jobs/small/start", "")
-    expect refused.status() == 409 and refused.text_at("code") == "too_much_held"
+    expect is_conflict(post_report("small", "start"), "too_much_held")
     for id in ["bare", "large0"] { launch(id) }
     expect scene.queue_order() == "small" and held_by([cluster, lab]) == [10.pow(13), 0]
 
@@ -312,16 +308,16 @@ test "a start that would take the cluster's holds past 10^13 leaves its job wait
 test "a requeued job waits in its old place, and a report only counts in its own run" {
   with_server(() => {
     science = scene.add_close_faculties()
-    expect admin().post("/jobs/s1/start", "").int_at("run") == 1
-    back = post_run("s1", "requeue", 1)
+    expect post_report("s1", "start").int_at("run") == 1
+    back = post_report("s1", "requeue", 1)
     expect back.status() == 200 and back.text_at("state") == "waiting"
     expect back.int_at("run") == 2 and back.json_at("started_at") == "null"
 
     for action in ["requeue", "start"] {
-      late = post_run("s1", action, 1)
+      late = post_report("s1", action, 1)
       expect late.status() == 200 and late.body == back.body
-      expect is_conflict(admin().post("/jobs/s1/{action}", ""), "run_needed")
-      expect is_conflict(post_run("s1", action, 3), "later_run")
+      expect is_conflict(post_report("s1", action), "run_needed")
+      expect is_conflict(post_report("s1", action, 3), "later_run")
     }
 
     expect post_job("s1", science, (10, 100)).body == back.body
@@ -329,28 +325,28 @@ test "a requeued job waits in its old place, and a report only counts in its own
     expect scene.queue_order() == "s1 s2 a1"
 
     for _ in 0..2 { launch("s1", 2) }
-    expect post_run("s1", "requeue", 1).text_at("state") == "running"
-    expect post_run("s1", "start", 3).status() == 409 and held_by([science]) == [1000]
+    expect post_report("s1", "requeue", 1).text_at("state") == "running"
+    expect is_conflict(post_report("s1", "start", 3), "later_run") and held_by([science]) == [1000]
   })
 }
 
 test "a requeue needs a job that hasn't ended, and a run is a whole number from 1" {
   with_server(() => {
     for id in ["waiting", "canceled", "finished"] { submit(id, cluster) }
-    _ = admin().post("/jobs/canceled/cancel", "")
+    cancel("canceled")
     launch("finished")
     finish("finished", cluster, 1)
     for id in ["canceled", "finished"] {
-      expect post_run(id, "requeue", 1).text_at("code") == "not_running"
+      expect is_conflict(post_report(id, "requeue", 1), "not_running")
     }
 
-    expect post_run("unknown", "requeue", 1).status() == 404
+    expect post_report("unknown", "requeue", 1).status() == 404
     for action in ["start", "requeue"] {
       for run in ["0", "-1", "1.5", "one", ""] {
         expect admin().post("/jobs/waiting/{action}?run={run}", "").status() == 400
       }
 
-      expect post_run("waiting", action, Int.max_value()).status() == 409
+      expect is_conflict(post_report("waiting", action, Int.max_value()), "later_run")
     }
   })
 }
@@ -363,11 +359,11 @@ test "a job that has gone back can be canceled or finished, and its hold only en
     }
 
     requeue("a")
-    if each(true, false) { expect admin().post("/jobs/a/cancel", "").status() == 200 }
+    if each(true, false) { cancel("a") }
     finish("a", cluster, 70)
-    for action in ["start", "requeue"] {
-      expect post_run("a", action, 1).text_at("state") == "finished"
-      expect post_run("a", action, 2).status() == 409
+    for (action, code) in [("start", "not_waiting"), ("requeue", "not_running")] {
+      expect post_report("a", action, 1).text_at("state") == "finished"
+      expect is_conflict(post_report("a", action, 2), code)
     }
 
     expect held_by([cluster]) == [1000] and minutes_of([cluster]) == [70]
@@ -386,11 +382,11 @@ test "however a job's reports race, it holds its minutes just if it's left runni
 
     now = Clock.now()
     statuses = simulate(only: [], () => tasks.map_index(5, report => match report {
-      0 => post_run("a", "requeue", 1).status()
-      1 => post_run("a", "start", 1).status()
+      0 => post_report("a", "requeue", 1).status()
+      1 => post_report("a", "start", 1).status()
       2 => post_finish("b", lab, 3, now).status()
-      3 => post_run("a", "start", 2).status()
-      else => post_run("b", "requeue", 1).status()
+      3 => post_report("a", "start", 2).status()
+      else => post_report("b", "requeue", 1).status()
     }))
 
     // The last two only count if they came after a's requeue, and before b's finish.
@@ -411,8 +407,8 @@ test "whatever fails, a report that's sent again changes a hold once" {
     lab = add_group(cluster, "Lab")
     submit("a", lab, (10, 100))
     if action == "requeue" { launch("a") }
-    _ = simulate(() => post_run("a", action, 1))
-    expect post_run("a", action, 1).status() == 200
+    _ = simulate(() => post_report("a", action, 1))
+    expect post_report("a", action, 1).status() == 200
     expect held_by([cluster, lab]) == [held, held]
   })
 }
@@ -424,23 +420,23 @@ test "a requeue that overtakes its start leaves the job waiting in its next run"
     lab = add_group(cluster, "Lab")
     submit("x", lab)
     submit("y", lab, (10, 100))
-    back = post_run("y", "requeue", 1)
+    back = post_report("y", "requeue", 1)
     expect back.status() == 200 and back.text_at("state") == "waiting"
     expect back.int_at("run") == 2 and back.json_at("started_at") == "null"
     for action in ["start", "requeue"] {
-      late = post_run("y", action, 1)
+      late = post_report("y", action, 1)
       expect late.status() == 200 and late.body == back.body
     }
 
-    expect is_conflict(post_run("y", "requeue", 3), "later_run")
+    expect is_conflict(post_report("y", "requeue", 3), "later_run")
     expect held_by([lab]) == [0] and scene.queue_order() == "x y"
-    compared = admin().get("/comparison?a=x&b=y")
+    compared = ask("x", "y")
     expect compared.text_at("ahead") == "x" and compared.text_at("reason") == "submitted_first"
     expect compared.json_at("started_out_of_turn") == "false"
 
     launch("y", 2)
     expect held_by([lab]) == [1000]
-    expect admin().get("/comparison?a=x&b=y").json_at("started_out_of_turn") == "true"
+    expect ask("x", "y").json_at("started_out_of_turn") == "true"
   })
 }
 
@@ -452,12 +448,12 @@ test "a run's start and requeue, each sent twice, come to the same in any order 
     for id in ["w", "x"] { submit(id, lab) }
     submit("y", lab, (10, 100))
     scene.mark("y")
-    _ = admin().post("/jobs/w/cancel", "")
-    as_of = admin().get("/comparison?a=w&b=y").text_at("as_of")
+    cancel("w")
+    as_of = ask("w", "y").text_at("as_of")
 
     if order == "at once" {
       statuses = simulate(only: [], () => {
-        tasks.map_index(4, at => post_run("y", ["start", "requeue"][at % 2], 1).status())
+        tasks.map_index(4, at => post_report("y", ["start", "requeue"][at % 2], 1).status())
       })
 
       expect statuses == [200, 200, 200, 200]
@@ -470,10 +466,10 @@ test "a run's start and requeue, each sent twice, come to the same in any order 
     y = admin().get("/jobs/y")
     expect y.text_at("state") == "waiting" and y.int_at("run") == 2 and scene.is_urgent("y")
     expect held_by([lab]) == [0] and scene.queue_order() == "y x"
-    compared = admin().get("/comparison?a=w&b=y")
+    compared = ask("w", "y")
     expect compared.text_at("ahead") == "y" and compared.text_at("reason") == "urgent"
     expect compared.text_at("as_of") == as_of
-    expect is_conflict(post_run("w", "requeue", 1), "not_running")
+    expect is_conflict(post_report("w", "requeue", 1), "not_running")
   })
 }
 
@@ -483,9 +479,7 @@ test "a start or a requeue has to give its run once the job has gone back" {
   with_server(() => {
     lab = add_group(cluster, "Lab")
     submit("x", lab, (10, 100))
-    for action in ["start", "requeue"] {
-      expect admin().post("/jobs/x/{action}", "").status() == 200
-    }
+    for action in ["start", "requeue"] { expect post_report("x", action).status() == 200 }
 
     for (query, body) in [("", ""), ("?Run=2", ""), ("", `{"run": 2}`)] {
       expect is_conflict(admin().post("/jobs/x/start{query}", body), "run_needed")
@@ -495,12 +489,12 @@ test "a start or a requeue has to give its run once the job has gone back" {
     expect scene.queue_order() == "x" and held_by([lab]) == [0]
     launch("x", 2)
     expect held_by([lab]) == [1000]
-    expect is_conflict(admin().post("/jobs/x/requeue", ""), "run_needed")
+    expect is_conflict(post_report("x", "requeue"), "run_needed")
     expect held_by([lab]) == [1000]
 
-    back = post_run("x", "requeue", 2)
+    back = post_report("x", "requeue", 2)
     expect back.text_at("state") == "waiting" and back.int_at("run") == 3
-    expect admin().post("/jobs/x/cancel", "").status() == 200
+    cancel("x")
   })
 }
 
@@ -509,15 +503,10 @@ test "a job that has gone back and ended still needs a report's run" {
     for id in ["canceled", "finished"] {
       submit(id, cluster)
       requeue(id)
-      if id == "canceled" {
-        _ = admin().post("/jobs/{id}/cancel", "")
-      } else {
-        finish(id, cluster, 1)
-      }
-
+      if id == "canceled" { cancel(id) } else { finish(id, cluster, 1) }
       for action in ["start", "requeue"] {
-        expect is_conflict(admin().post("/jobs/{id}/{action}", ""), "run_needed")
-        expect post_run(id, action, 1).text_at("state") == id
+        expect is_conflict(post_report(id, action), "run_needed")
+        expect post_report(id, action, 1).text_at("state") == id
       }
     }
   })

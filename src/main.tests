@@ -5,7 +5,10 @@ import server/access_test { Customer }
 import server/scenarios
 import server/test_db
 import ./model { Model, Verdict }
-import ./scene { add_group, add_person, admin, cluster, one_week, submit, with_server }
+import ./scene {
+  add_group, add_person, admin, ask, ask_as, cancel, cluster, minutes_of, one_week, post_report,
+  submit, with_server,
+}
 
 with scenarios
 with Keys, keys.KeyChecks = scene.secrets()
@@ -35,7 +38,7 @@ fn take_step(edit plain: Model, edit rng: random.Rng, step: Int) {
     6 if not plain.waiting.is_empty() => {
       job = plain.waiting.remove(rng.below(plain.waiting.size))
       if rng.below(2) == 0 {
-        expect admin().post("/jobs/{job.id}/cancel", "").status() == 200
+        cancel(job.id)
       } else {
         scene.finish(job.id, cluster + job.group, 6)
         plain.finished.push(model.Finished { group: job.group, minutes: 6, week })
@@ -105,13 +108,12 @@ test "queues, totals and explanations agree with a plain model over several week
     }
 
     for group in 0..plain.groups.size {
-      recorded = admin().get("/groups/{cluster + group}").int_at("processor_minutes")
-      expect recorded == plain.minutes_beneath(group)
+      expect minutes_of([cluster + group]) == [plain.minutes_beneath(group)]
       expect scene.held_by([cluster + group]) == [plain.held_beneath(group)]
     }
 
     for (older, newer), verdict in plain.last_verdicts {
-      reply = admin().get("/comparison?a={newer}&b={older}")
+      reply = ask(newer, older)
       expect json.decode<Verdict>(reply.body) == verdict
     }
   })
@@ -148,7 +150,7 @@ test "holds and explanations agree with it while a few jobs keep going back" {
         reports.push((job.id, if starts { "start" } else { "requeue" }, job.run))
         for at in [reports.size - 1, rng.below(reports.size)] {
           (id, action, run) = reports[at]
-          expect scene.post_run(id, action, run).status() == 200
+          expect post_report(id, action, run).status() == 200
         }
       }
 
@@ -159,7 +161,7 @@ test "holds and explanations agree with it while a few jobs keep going back" {
       expect scene.held_by([1, 2, 3, 4]) == List.filled_by(4, group => plain.held_beneath(group))
       for at, newer in ids {
         for older in ids[..at] {
-          reply = admin().get("/comparison?a={newer}&b={older}")
+          reply = ask(newer, older)
           match plain.last_verdicts.get((older, newer)) {
             some(verdict) => expect json.decode<Verdict>(reply.body) == verdict
             none => expect reply.text_at("reason") == "never_waited_together"
@@ -179,7 +181,7 @@ fn set_up_head(name: Str) -> Customer {
   submit("{name}-above", cluster)
   _ = scene.patch_mark(head.client, "{name}-b", true)
   _ = head.client.get("/jobs/{name}-a")
-  _ = head.client.get("/comparison?a={name}-a&b={name}-b")
+  _ = ask_as(head.client, "{name}-a", "{name}-b")
   Customer {
     people: [head.client],
     never_changes: [

@@ -3,8 +3,8 @@ import tasks
 import server/scenarios { anonymous }
 import server/test_db
 import ./scene {
-  add_group, add_person, admin, cluster, finish, is_urgent, launch, mark, patch_mark, submit,
-  with_server,
+  add_group, add_person, admin, ask, cancel, cluster, finish, is_conflict, is_urgent, launch, mark,
+  patch_mark, post_report, submit, with_server,
 }
 
 with scenarios
@@ -64,13 +64,12 @@ test "only a waiting or running job can be marked, and one that has ended keeps 
       mark(id, was_urgent)
     }
 
-    _ = admin().post("/jobs/canceled/cancel", "")
+    cancel("canceled")
     launch("finished")
     finish("finished", cluster, 1)
     for id in ["canceled", "finished"] {
       for urgent in [false, true] {
-        reply = patch_mark(admin(), id, urgent)
-        expect reply.status() == 409 and reply.text_at("code") == "job_ended"
+        expect is_conflict(patch_mark(admin(), id, urgent), "job_ended")
         expect is_urgent(id) == was_urgent
       }
     }
@@ -86,11 +85,11 @@ test "a mark leaves a job running, and lasts through a requeue, a submission and
     mark("y")
     expect admin().get("/jobs/y").text_at("state") == "running" and scene.held_by([lab]) == [1000]
 
-    back = scene.post_run("y", "requeue", 1)
+    back = post_report("y", "requeue", 1)
     expect back.text_at("state") == "waiting" and back.int_at("run") == 2
     expect back.json_at("urgent") == "true" and scene.queue_order() == "y x"
     expect scene.post_job("y", lab, (10, 100)).body == back.body
-    expect scene.post_run("y", "start", 2).json_at("urgent") == "true"
+    expect post_report("y", "start", 2).json_at("urgent") == "true"
   })
 }
 
@@ -119,8 +118,8 @@ test "marks that race a job's reports are saved once, and agree with its explana
   with_server(() => {
     for id in ["x", "y"] { submit(id, cluster, (10, 100)) }
     statuses = simulate(only: [], () => tasks.map_index(5, caller => match caller {
-      0 => scene.post_run("y", "start", 1).status()
-      1 => admin().post("/jobs/x/cancel", "").status()
+      0 => post_report("y", "start", 1).status()
+      1 => post_report("x", "cancel").status()
       2 => patch_mark(admin(), "x", true).status()
       else => patch_mark(admin(), "y", true).status()
     }))
@@ -133,7 +132,7 @@ test "marks that race a job's reports are saved once, and agree with its explana
       select job_id from earlier_mark
       where replaced_revision < (select min(left_revision) from job) order by job_id
       """)
-    reply = admin().get("/comparison?a=x&b=y")
+    reply = ask("x", "y")
     expect reply.text_at("ahead") == if in_time == [["y"]] { "y" } else { "x" }
     expect reply.text_at("reason") == if in_time.size == 1 { "urgent" } else { "submitted_first" }
   })

@@ -1,7 +1,8 @@
 import keys
 import server/scenarios
 import ./scene {
-  add_group, admin, cluster, finish, held_by, launch, one_week, queue_order, submit, with_server,
+  add_group, admin, cancel, cluster, finish, held_by, launch, minutes_of, one_week, queue_order,
+  submit, with_server,
 }
 
 with scenarios
@@ -11,8 +12,8 @@ test "the queue has just the waiting jobs, and one group's go oldest first" {
   with_server(() => {
     expect queue_order() == ""
     for id in ["z", "started", "canceled", "finished", "a", "m"] { submit(id, cluster) }
-    _ = admin().post("/jobs/started/start", "")
-    _ = admin().post("/jobs/canceled/cancel", "")
+    launch("started")
+    cancel("canceled")
     finish("finished", cluster, 1)
     expect queue_order() == "z a m"
 
@@ -97,10 +98,7 @@ test "a scheduler that reads the queue after each start fills the cluster by sha
 
     groups = [science, arts, cluster]
     expect started[..5].join(" ") == "s1 a1 s2 a2 s3"
-    expect held_by(groups) == [60_000, 40_000, 100_000]
-    for id in groups {
-      expect admin().get("/groups/{id}").int_at("processor_minutes") == 0
-    }
+    expect held_by(groups) == [60_000, 40_000, 100_000] and minutes_of(groups) == [0, 0, 0]
   })
 }
 
@@ -112,7 +110,7 @@ test "a job counts by its hold while it runs, and by its real minutes afterwards
     expect queue_order() == "a1 s2"
     finish("s1", science, 300)
     expect queue_order() == "s2 a1" and held_by([science]) == [0]
-    expect admin().get("/groups/{science}").int_at("processor_minutes") == 900
+    expect minutes_of([science]) == [900]
   })
 }
 

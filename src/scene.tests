@@ -70,13 +70,17 @@ pub fn submit(id: Str, group_id: Int, figures: (Int, Int)? = none) {
   expect post_job(id, group_id, figures).status() == 201
 }
 
-pub fn post_run(id: Str, action: Str, run: Int) -> Reply {
-  admin().post("/jobs/{id}/{action}?run={run}", "")
+// The action is "start", "requeue" or "cancel".
+pub fn post_report(id: Str, action: Str, run: Int? = none) -> Reply {
+  query = if run is some(given) { "?run={given}" } else { "" }
+  admin().post("/jobs/{id}/{action}{query}", "")
 }
 
-pub fn launch(id: Str, run: Int = 1) { expect post_run(id, "start", run).status() == 200 }
+pub fn launch(id: Str, run: Int = 1) { expect post_report(id, "start", run).status() == 200 }
 
-pub fn requeue(id: Str, run: Int = 1) { expect post_run(id, "requeue", run).status() == 200 }
+pub fn requeue(id: Str, run: Int = 1) { expect post_report(id, "requeue", run).status() == 200 }
+
+pub fn cancel(id: Str) { expect post_report(id, "cancel").status() == 200 }
 
 pub fn patch_mark(by: TestClient, id: Str, urgent: Bool) -> Reply {
   by.patch("/jobs/{id}", json.object().put("urgent", urgent).finish())
@@ -91,6 +95,13 @@ pub fn is_urgent(id: Str) -> Bool {
 pub fn held_by(groups: [Int]) -> List<Int> {
   groups.map(id => admin().get("/groups/{id}").int_at("held_minutes"))
 }
+
+pub fn minutes_of(groups: [Int]) -> List<Int> {
+  groups.map(id => admin().get("/groups/{id}").int_at("processor_minutes"))
+}
+
+// This is the figure as the reply spells it, such as "62.5".
+pub fn faded_minutes_of(id: Int) -> Text { admin().get("/groups/{id}").json_at("faded_minutes") }
 
 pub fn post_finish(id: Str, group_id: Int, minutes: Int, at: Moment) -> Reply {
   body = json.object().put("group_id", group_id).put("processor_minutes", minutes)
@@ -126,3 +137,8 @@ pub fn queue_order() -> Text {
   reply = admin().get("/queue")
   List.filled_by(reply.int_at("jobs.size"), at => reply.text_at("jobs.{at}.id")).join(" ")
 }
+
+// Asks why one of two jobs went before the other.
+pub fn ask(a: Str, b: Str) -> Reply { ask_as(admin(), a, b) }
+
+pub fn ask_as(by: TestClient, a: Str, b: Str) -> Reply { by.get("/comparison?a={a}&b={b}") }

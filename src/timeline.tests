@@ -2,7 +2,10 @@ import keys
 import tasks
 import time
 import server/scenarios { Reply, move_clock, set_peer, wait }
-import ./scene { add_group, admin, cluster, one_week, post_finish, post_job, submit, with_server }
+import ./scene {
+  add_group, admin, ask, cluster, faded_minutes_of, minutes_of, one_week, post_finish, post_job,
+  submit, with_server,
+}
 
 with scenarios
 with Keys, keys.KeyChecks = scene.secrets()
@@ -17,16 +20,16 @@ test "if the clock is set back, time stands still at the last write until it cat
     move_clock(-one_week)
     expect admin().get("/queue").text_at("as_of") == last_write
     expect post_job("a", arts).text_at("arrived_at") == last_write
-    expect admin().get("/comparison?a=s&b=a").text_at("as_of") == last_write
+    expect ask("s", "a").text_at("as_of") == last_write
 
     // The scheduler's clock is still right, so its jobs are taken, and count in full.
     expect post_finish("2", science, 10, finished_at).status() == 200
-    expect admin().get("/groups/{science}").json_at("faded_minutes") == "110"
+    expect faded_minutes_of(science) == "110"
     expect scene.queue_order() == "a s"
 
     move_clock(one_week * 2)
     expect admin().get("/queue").is_time_near("as_of", 0s)
-    expect admin().get("/groups/{science}").json_at("faded_minutes") == "55"
+    expect faded_minutes_of(science) == "55"
     expect post_job("later", arts).is_time_near("arrived_at", 0s)
   })
 }
@@ -38,8 +41,7 @@ test "after a write while the clock was a year ahead, jobs are recorded but weig
     move_clock(-one_week * 52)
 
     expect post_finish("1", cluster, 1_000_000, Clock.now()).status() == 200
-    shown = admin().get("/groups/{cluster}")
-    expect shown.int_at("processor_minutes") == 1_000_000 and shown.json_at("faded_minutes") == "0"
+    expect minutes_of([cluster]) == [1_000_000] and faded_minutes_of(cluster) == "0"
   })
 }
 
@@ -60,8 +62,6 @@ fn add_rivals() {
   scene.restart_after(midnight() - 10s - Clock.now())
   expect scene.queue_order() == "b a"
 }
-
-fn compare_rivals() -> Reply { admin().get("/comparison?a=a&b=b") }
 
 // Reads the queue over and over until b has left it, and returns the last one that had both jobs.
 fn last_queue_with_both() -> Reply {
@@ -102,7 +102,7 @@ test "a cancel that's sent before midnight and answered after it is explained by
     add_rivals()
     last = race_midnight("cancel", finishes: 12, head_start: 100ms)
     expect Clock.now() > midnight()
-    expect compare_rivals().text_at("ahead") == last.text_at("jobs.0.id")
+    expect ask("a", "b").text_at("ahead") == last.text_at("jobs.0.id")
   })
 }
 
@@ -120,7 +120,7 @@ test "however a job leaves at midnight, it's explained by the last queue that ha
   with_server(() => {
     add_rivals()
     last = race_midnight(action, finishes, head_start, body)
-    (first, compared) = (last.text_at("jobs.0.id"), compare_rivals())
+    (first, compared) = (last.text_at("jobs.0.id"), ask("a", "b"))
     expect compared.text_at("ahead") == first
     expect compared.json_at("started_out_of_turn") == "{action == "start" and first == "a"}"
     expect compared.text_at("as_of")[..10] == last.text_at("as_of")[..10]
@@ -128,7 +128,7 @@ test "however a job leaves at midnight, it's explained by the last queue that ha
     // Later queues don't have both jobs, so they change nothing.
     set_peer("sql", :ok)
     scene.restart_after(one_week)
-    expect scene.queue_order() == "a" and compare_rivals().body == compared.body
+    expect scene.queue_order() == "a" and ask("a", "b").body == compared.body
   })
 }
 
@@ -137,8 +137,8 @@ test "a start that waits for a connection until Monday is explained by Sunday's 
     add_rivals()
     last = race_midnight("start", finishes: 20, head_start: 100ms, reads_once: true)
     expect Clock.now() > midnight() and last.text_at("jobs.0.id") == "b"
-    expect compare_rivals().text_at("ahead") == "b"
-    expect compare_rivals().json_at("started_out_of_turn") == "false"
+    expect ask("a", "b").text_at("ahead") == "b"
+    expect ask("a", "b").json_at("started_out_of_turn") == "false"
   })
 }
 
@@ -146,7 +146,7 @@ test "with no write under way, a queue has Monday's figures from midnight" {
   with_server(() => {
     add_rivals()
     wait(midnight() - Clock.now())
-    expect scene.queue_order() == "a b" and compare_rivals().text_at("ahead") == "a"
+    expect scene.queue_order() == "a b" and ask("a", "b").text_at("ahead") == "a"
   })
 }
 
@@ -155,7 +155,7 @@ test "a start that's sent after midnight is explained by Monday's figures, thoug
     add_rivals()
     wait(midnight() + 10ms - Clock.now())
     scene.launch("b")
-    expect compare_rivals().json_at("started_out_of_turn") == "true"
+    expect ask("a", "b").json_at("started_out_of_turn") == "true"
   })
 }
 
@@ -165,17 +165,17 @@ test "a queue that's read while the clock is a year ahead changes no later queue
     move_clock(one_week * 52)
     expect scene.queue_order() == "a b"
     move_clock(-one_week * 52)
-    expect compare_rivals().text_at("ahead") == "b"
+    expect ask("a", "b").text_at("ahead") == "b"
 
     if each(false, true) {
       submit("later", admin().get("/jobs/b").int_at("group_id"))
       scene.launch("later")
-      expect admin().get("/comparison?a=a&b=later").text_at("ahead") == "later"
+      expect ask("a", "later").text_at("ahead") == "later"
     }
 
     expect scene.queue_order() == "b a"
     scene.launch("b")
-    expect compare_rivals().text_at("ahead") == "b"
+    expect ask("a", "b").text_at("ahead") == "b"
   })
 }
 
@@ -186,6 +186,6 @@ test "a queue that's read while the clock is a day ahead doesn't date a later st
     expect scene.queue_order() == "a b"
     move_clock(-24h)
     scene.launch("a")
-    expect compare_rivals().text_at("as_of") == compare_rivals().text_at("a.job.started_at")
+    expect ask("a", "b").text_at("as_of") == ask("a", "b").text_at("a.job.started_at")
   })
 }

@@ -11,22 +11,30 @@ import ./scene {
 with scenarios
 with Keys, keys.KeyChecks = scene.secrets()
 
-test "a waiting job starts or is canceled, and a repeated report changes nothing" {
+test "the scheduler reports jobs, and not even their group's head may" {
   with_server(() => {
-    lab = add_group(cluster, "Lab")
-    for id in ["a", "b"] { submit(id, lab) }
-    expect admin().get("/jobs/a").text_at("state") == "waiting"
-    (started, canceled) = (post_report("a", "start"), post_report("b", "cancel"))
-    expect started.text_at("state") == "running" and canceled.text_at("state") == "canceled"
-
-    wait(1s)
-    expect post_job("a", lab).body == started.body
-    expect post_report("a", "start").body == started.body
-    expect post_report("b", "cancel").body == canceled.body
-    expect is_conflict(post_report("a", "cancel"), "not_waiting")
-    expect is_conflict(post_report("b", "start"), "not_waiting")
+    (ann, slurm) = (add_person("ann"), add_person("slurm", "scheduler"))
+    lab = add_group(cluster, "Lab", head_id: ann.id)
+    expect slurm.client.patch("/groups/{lab}", `{"shares":2}`).status() == 403
+    submit("b", lab)
+    for (path, body, status) in [
+      ("/jobs", `{"id":"a","group_id":2}`, 201),
+      ("/jobs/a/start", "", 200),
+      ("/jobs/a/requeue", "", 200),
+      ("/jobs/b/cancel", "", 200),
+      (
+        "/jobs/a/finish",
+        `{"group_id":2,"processor_minutes":1,"finished_at":"2027-03-01T09:00:00Z"}`,
+        200,
+      ),
+    ] {
+      expect ann.client.post(path, body).status() == 403
+      expect slurm.client.post(path, body).status() == status
+    }
   })
 }
+
+// ## Submitting
 
 test "a job needs an id that fits in a path, and has one group" {
   with_server(() => {
@@ -73,14 +81,12 @@ test "a job has both figures or neither, from 1 up to a product of 10^10" {
 
 test "a job can't be submitted again with other figures" {
   with_server(() => {
-    for id in ["waiting", "running", "canceled"] { submit(id, cluster, (10, 100)) }
+    for id in ["waiting", "running"] { submit(id, cluster, (10, 100)) }
     launch("running")
-    cancel("canceled")
-    for id in ["waiting", "running", "canceled"] {
-      if id != "canceled" { submit(id, cluster, (10, 100)) }
-      code = if id == "canceled" { "job_ended" } else { "other_figures" }
+    for id in ["waiting", "running"] {
+      submit(id, cluster, (10, 100))
       for other in [some((1, 1)), some((100, 10)), none] {
-        expect is_conflict(post_job(id, cluster, other), code)
+        expect is_conflict(post_job(id, cluster, other), "other_figures")
       }
 
       finish(id, cluster, 5)
@@ -93,131 +99,21 @@ test "a job can't be submitted again with other figures" {
   })
 }
 
-test "the scheduler reports jobs, and not even their group's head may" {
-  with_server(() => {
-    (ann, slurm) = (add_person("ann"), add_person("slurm", "scheduler"))
-    lab = add_group(cluster, "Lab", head_id: ann.id)
-    expect slurm.client.patch("/groups/{lab}", `{"shares":2}`).status() == 403
-    submit("b", lab)
-    for (path, body, status) in [
-      ("/jobs", `{"id":"a","group_id":2}`, 201),
-      ("/jobs/a/start", "", 200),
-      ("/jobs/a/requeue", "", 200),
-      ("/jobs/b/cancel", "", 200),
-      (
-        "/jobs/a/finish",
-        `{"group_id":2,"processor_minutes":1,"finished_at":"2027-03-01T09:00:00Z"}`,
-        200,
-      ),
-    ] {
-      expect ann.client.post(path, body).status() == 403
-      expect slurm.client.post(path, body).status() == status
-    }
-  })
-}
-
-test "a finished job is charged once, to its group and to each one above it" {
-  with_server(() => {
-    (science, arts) = (add_group(cluster, "Science"), add_group(cluster, "Arts"))
-    physics = add_group(science, "Physics")
-    submit("canceled", science)
-    cancel("canceled")
-    finish("canceled", science, 7)
-
-    now = Clock.now()
-    for _ in 0..2 {
-      expect post_finish("a", physics, 100, now).text_at("state") == "finished"
-    }
-
-    expect is_conflict(post_finish("a", physics, 99, now), "already_finished")
-    expect is_conflict(post_finish("a", physics, 100, now - 1s), "already_finished")
-    expect is_conflict(post_finish("a", arts, 100, now), "other_group")
-    expect minutes_of([cluster, science, physics, arts]) == [107, 107, 100, 0]
-    expect admin().get("/groups/{science}").int_at("own_processor_minutes") == 7
-  })
-}
-
-test "a repeat is recognized when its time has nanoseconds" {
-  with_server(() => {
-    body =
-      `{"group_id":1,"processor_minutes":5,"finished_at":"2027-03-01T09:00:00.123456789+01:00"}`
-    for _ in 0..2 { expect admin().post("/jobs/a/finish", body).status() == 200 }
-    expect minutes_of([cluster]) == [5]
-  })
-}
-
-test "use fades from the week in which the job finished, and recorded minutes don't" {
-  with_server(() => {
-    finish("new", cluster, 100)
-    expect post_finish("late", cluster, 100, Clock.now() - one_week * 2).status() == 200
-    expect faded_minutes_of(cluster) == "125"
-
-    scene.restart_after(one_week)
-    expect faded_minutes_of(cluster) == "62.5"
-    expect minutes_of([cluster]) == [200]
-  })
-}
-
-test "impossible figures are refused, and leave no job behind" {
-  with_server(() => {
-    now = Clock.now()
-    for (minutes, at) in [
-      (-1, now),
-      (10_000_000_001, now),
-      (1, now + 6m),
-      (1, Moment.epoch() - 1s),
-    ] {
-      expect post_finish("a", cluster, minutes, at).status() == 400
-    }
-
-    expect admin().get("/jobs/a").status() == 404 and minutes_of([cluster]) == [0]
-    finish("a", cluster, 10_000_000_000)
-  })
-}
-
-test "a scheduler whose clock is already in next week is charged in this one" {
-  sunday = time.parse("2027-03-07T23:59:00Z") else panic("that's a time")
-  sent = Finish { group_id: cluster, processor_minutes: 1, finished_at: sunday + 2m }
-  expect sent.charge(sunday).week == usage.week_of(sunday)
-}
-
-test "jobs that are posted at once, each of them twice, add up exactly" {
-  with_server(() => {
-    science = add_group(cluster, "Science")
-    (labs, now) = ([add_group(science, "Physics"), add_group(science, "Biology")], Clock.now())
-    statuses =
-      tasks.map_index(8, i => post_finish("job{i % 4}", labs[i % 2], 1 << (i % 4), now).status())
-    expect statuses.all(status => status == 200)
-    expect minutes_of([cluster, science, labs[0], labs[1]]) == [15, 15, 5, 10]
-  })
-}
-
-test "whatever fails, a job that's posted again is charged once" {
-  set_time_limit(5m)
-  with_server(() => {
-    (lab, now) = (add_group(cluster, "Lab"), Clock.now())
-    _ = simulate(() => post_finish("a", lab, 100, now))
-    expect post_finish("a", lab, 100, now).status() == 200
-    expect minutes_of([cluster, lab]) == [100, 100]
-  })
-}
-
-// ## Reused ids
-
 test "a canceled job's id can't be submitted again, though the job can still finish" {
   with_server(() => {
     (lab, other) = (add_group(cluster, "Lab"), add_group(cluster, "Other"))
     submit("x", lab, (10, 100))
     canceled = post_report("x", "cancel")
     for group_id in [lab, other, 99] {
-      for figures in [some((10, 100)), some((90, 100)), none] {
+      for figures in [some((10, 100)), some((90, 100)), some((1, 1)), some((100, 10)), none] {
         expect is_conflict(post_job("x", group_id, figures), "job_ended")
       }
     }
 
     expect admin().get("/jobs/x").body == canceled.body and scene.queue_order() == ""
     finish("x", lab, 50)
-    expect minutes_of([lab]) == [50]
+    expect is_conflict(post_job("x", lab, (1, 1)), "job_ended")
+    expect minutes_of([lab]) == [50] and admin().get("/jobs/x").int_at("processors") == 10
   })
 }
 
@@ -242,68 +138,24 @@ test "a finished job's id can't be submitted again, even if its finish came firs
   })
 }
 
-// ## Holds
+// ## Starting, going back and canceling
 
-test "only a running job holds minutes, in its group and each one above it" {
+test "a waiting job starts or is canceled, and a repeated report changes nothing" {
   with_server(() => {
-    (science, arts) = (add_group(cluster, "Science"), add_group(cluster, "Arts"))
-    physics = add_group(science, "Physics")
-    groups = [cluster, science, physics, arts]
-    for id in ["p", "canceled", "unstarted"] { submit(id, physics, (10, 100)) }
-    submit("s", science, (2, 3))
-    submit("bare", arts)
-    expect held_by(groups) == [0, 0, 0, 0]
-
-    for id in ["p", "p", "s", "bare"] { launch(id) }
-    cancel("canceled")
-    finish("unstarted", physics, 0)
-    expect held_by(groups) == [1006, 1006, 1000, 0] and minutes_of(groups) == [0, 0, 0, 0]
-
-    // Neither a second finish nor a late start changes anything.
-    now = Clock.now()
-    for _ in 0..2 { expect post_finish("p", physics, 300, now).status() == 200 }
-    launch("p")
-    expect held_by(groups) == [6, 6, 0, 0] and minutes_of(groups) == [300, 300, 300, 0]
-  })
-}
-
-test "a hold neither fades nor lapses, and the job may use more than it held" {
-  with_server(() => {
-    science = add_group(cluster, "Science", 60)
-    finish("done", science, 600)
-    submit("s1", science, (10, 100))
-    launch("s1")
-    scene.restart_after(one_week)
-    expect faded_minutes_of(science) == "300"
-    expect held_by([science]) == [1000]
-
-    finish("s1", science, 5000)
-    expect faded_minutes_of(science) == "5300"
-    expect minutes_of([science]) == [5600] and held_by([science]) == [0]
-  })
-}
-
-test "a start that would take the cluster's holds past 10^13 leaves its job waiting" {
-  set_time_limit(5m)
-  with_server(() => {
-    for n in 0..1000 {
-      submit("large{n}", cluster, (100_000, 100_000))
-      launch("large{n}")
-    }
-
     lab = add_group(cluster, "Lab")
-    submit("small", lab, (1, 1))
-    submit("bare", lab)
-    expect is_conflict(post_report("small", "start"), "too_much_held")
-    for id in ["bare", "large0"] { launch(id) }
-    expect scene.queue_order() == "small" and held_by([cluster, lab]) == [10.pow(13), 0]
+    for id in ["a", "b"] { submit(id, lab) }
+    expect admin().get("/jobs/a").text_at("state") == "waiting"
+    (started, canceled) = (post_report("a", "start"), post_report("b", "cancel"))
+    expect started.text_at("state") == "running" and canceled.text_at("state") == "canceled"
 
-    finish("large0", cluster, 1)
-    launch("small")
+    wait(1s)
+    expect post_job("a", lab).body == started.body
+    expect post_report("a", "start").body == started.body
+    expect post_report("b", "cancel").body == canceled.body
+    expect is_conflict(post_report("a", "cancel"), "not_waiting")
+    expect is_conflict(post_report("b", "start"), "not_waiting")
   })
 }
-
-// ## Going back
 
 test "a requeued job waits in its old place, and a report only counts in its own run" {
   with_server(() => {
@@ -371,49 +223,42 @@ test "a job that has gone back can be canceled or finished, and its hold only en
   })
 }
 
-test "however a job's reports race, it holds its minutes just if it's left running" {
-  set_time_limit(5m)
+test "a start or a requeue has to give its run once the job has gone back" {
   with_server(() => {
     lab = add_group(cluster, "Lab")
-    for (id, limit) in [("a", 100), ("b", 7)] {
-      submit(id, lab, (10, limit))
-      launch(id)
+    submit("x", lab, (10, 100))
+    for action in ["start", "requeue"] { expect post_report("x", action).status() == 200 }
+
+    for (query, body) in [("", ""), ("?Run=2", ""), ("", `{"run": 2}`)] {
+      expect is_conflict(admin().post("/jobs/x/start{query}", body), "run_needed")
     }
 
-    now = Clock.now()
-    statuses = simulate(only: [], () => tasks.map_index(5, report => match report {
-      0 => post_report("a", "requeue", 1).status()
-      1 => post_report("a", "start", 1).status()
-      2 => post_finish("b", lab, 3, now).status()
-      3 => post_report("a", "start", 2).status()
-      else => post_report("b", "requeue", 1).status()
-    }))
+    launch("x", 1)
+    expect scene.queue_order() == "x" and held_by([lab]) == [0]
+    launch("x", 2)
+    expect held_by([lab]) == [1000]
+    expect is_conflict(post_report("x", "requeue"), "run_needed")
+    expect held_by([lab]) == [1000]
 
-    // The last two only count if they came after a's requeue, and before b's finish.
-    (a, b) = (admin().get("/jobs/a"), admin().get("/jobs/b"))
-    is_running = a.text_at("state") == "running"
-    expect statuses[..3] == [200, 200, 200] and a.int_at("run") == 2
-    expect statuses[3] == if is_running { 200 } else { 409 }
-    expect statuses[4] == if b.int_at("run") == 2 { 200 } else { 409 }
-    expect held_by([cluster, lab]) == if is_running { [1000, 1000] } else { [0, 0] }
-    expect minutes_of([cluster, lab]) == [3, 3]
+    back = post_report("x", "requeue", 2)
+    expect back.text_at("state") == "waiting" and back.int_at("run") == 3
+    cancel("x")
   })
 }
 
-test "whatever fails, a report that's sent again changes a hold once" {
-  set_time_limit(5m)
-  (action, held) = each(("start", 1000), ("requeue", 0))
+test "a job that has gone back and ended still needs a report's run" {
   with_server(() => {
-    lab = add_group(cluster, "Lab")
-    submit("a", lab, (10, 100))
-    if action == "requeue" { launch("a") }
-    _ = simulate(() => post_report("a", action, 1))
-    expect post_report("a", action, 1).status() == 200
-    expect held_by([cluster, lab]) == [held, held]
+    for id in ["canceled", "finished"] {
+      submit(id, cluster)
+      requeue(id)
+      if id == "canceled" { cancel(id) } else { finish(id, cluster, 1) }
+      for action in ["start", "requeue"] {
+        expect is_conflict(post_report(id, action), "run_needed")
+        expect post_report(id, action, 1).text_at("state") == id
+      }
+    }
   })
 }
-
-// ## Crossed reports
 
 test "a requeue that overtakes its start leaves the job waiting in its next run" {
   with_server(() => {
@@ -473,41 +318,193 @@ test "a run's start and requeue, each sent twice, come to the same in any order 
   })
 }
 
-// ## Reports with no run
+// ## Finishing
 
-test "a start or a requeue has to give its run once the job has gone back" {
+test "a finished job is charged once, to its group and to each one above it" {
   with_server(() => {
-    lab = add_group(cluster, "Lab")
-    submit("x", lab, (10, 100))
-    for action in ["start", "requeue"] { expect post_report("x", action).status() == 200 }
+    (science, arts) = (add_group(cluster, "Science"), add_group(cluster, "Arts"))
+    physics = add_group(science, "Physics")
+    submit("canceled", science)
+    cancel("canceled")
+    finish("canceled", science, 7)
 
-    for (query, body) in [("", ""), ("?Run=2", ""), ("", `{"run": 2}`)] {
-      expect is_conflict(admin().post("/jobs/x/start{query}", body), "run_needed")
+    now = Clock.now()
+    for _ in 0..2 {
+      expect post_finish("a", physics, 100, now).text_at("state") == "finished"
     }
 
-    launch("x", 1)
-    expect scene.queue_order() == "x" and held_by([lab]) == [0]
-    launch("x", 2)
-    expect held_by([lab]) == [1000]
-    expect is_conflict(post_report("x", "requeue"), "run_needed")
-    expect held_by([lab]) == [1000]
-
-    back = post_report("x", "requeue", 2)
-    expect back.text_at("state") == "waiting" and back.int_at("run") == 3
-    cancel("x")
+    expect is_conflict(post_finish("a", physics, 99, now), "already_finished")
+    expect is_conflict(post_finish("a", physics, 100, now - 1s), "already_finished")
+    expect is_conflict(post_finish("a", arts, 100, now), "other_group")
+    expect minutes_of([cluster, science, physics, arts]) == [107, 107, 100, 0]
+    expect admin().get("/groups/{science}").int_at("own_processor_minutes") == 7
   })
 }
 
-test "a job that has gone back and ended still needs a report's run" {
+test "a repeat is recognized when its time has nanoseconds" {
   with_server(() => {
-    for id in ["canceled", "finished"] {
-      submit(id, cluster)
-      requeue(id)
-      if id == "canceled" { cancel(id) } else { finish(id, cluster, 1) }
-      for action in ["start", "requeue"] {
-        expect is_conflict(post_report(id, action), "run_needed")
-        expect post_report(id, action, 1).text_at("state") == id
-      }
+    body =
+      `{"group_id":1,"processor_minutes":5,"finished_at":"2027-03-01T09:00:00.123456789+01:00"}`
+    for _ in 0..2 { expect admin().post("/jobs/a/finish", body).status() == 200 }
+    expect minutes_of([cluster]) == [5]
+  })
+}
+
+test "impossible figures are refused, and leave no job behind" {
+  with_server(() => {
+    now = Clock.now()
+    for (minutes, at) in [
+      (-1, now),
+      (10_000_000_001, now),
+      (1, now + 6m),
+      (1, Moment.epoch() - 1s),
+    ] {
+      expect post_finish("a", cluster, minutes, at).status() == 400
     }
+
+    expect admin().get("/jobs/a").status() == 404 and minutes_of([cluster]) == [0]
+    finish("a", cluster, 10_000_000_000)
+  })
+}
+
+test "use fades from the week in which the job finished, and recorded minutes don't" {
+  with_server(() => {
+    finish("new", cluster, 100)
+    expect post_finish("late", cluster, 100, Clock.now() - one_week * 2).status() == 200
+    expect faded_minutes_of(cluster) == "125"
+
+    scene.restart_after(one_week)
+    expect faded_minutes_of(cluster) == "62.5"
+    expect minutes_of([cluster]) == [200]
+  })
+}
+
+test "a scheduler whose clock is already in next week is charged in this one" {
+  sunday = time.parse("2027-03-07T23:59:00Z") else panic("that's a time")
+  sent = Finish { group_id: cluster, processor_minutes: 1, finished_at: sunday + 2m }
+  expect sent.charge(sunday).week == usage.week_of(sunday)
+}
+
+test "jobs that are posted at once, each of them twice, add up exactly" {
+  with_server(() => {
+    science = add_group(cluster, "Science")
+    (labs, now) = ([add_group(science, "Physics"), add_group(science, "Biology")], Clock.now())
+    statuses =
+      tasks.map_index(8, i => post_finish("job{i % 4}", labs[i % 2], 1 << (i % 4), now).status())
+    expect statuses.all(status => status == 200)
+    expect minutes_of([cluster, science, labs[0], labs[1]]) == [15, 15, 5, 10]
+  })
+}
+
+test "whatever fails, a job that's posted again is charged once" {
+  set_time_limit(5m)
+  with_server(() => {
+    (lab, now) = (add_group(cluster, "Lab"), Clock.now())
+    _ = simulate(() => post_finish("a", lab, 100, now))
+    expect post_finish("a", lab, 100, now).status() == 200
+    expect minutes_of([cluster, lab]) == [100, 100]
+  })
+}
+
+// ## Holds
+
+test "only a running job holds minutes, in its group and each one above it" {
+  with_server(() => {
+    (science, arts) = (add_group(cluster, "Science"), add_group(cluster, "Arts"))
+    physics = add_group(science, "Physics")
+    groups = [cluster, science, physics, arts]
+    for id in ["p", "canceled", "unstarted"] { submit(id, physics, (10, 100)) }
+    submit("s", science, (2, 3))
+    submit("bare", arts)
+    expect held_by(groups) == [0, 0, 0, 0]
+
+    for id in ["p", "p", "s", "bare"] { launch(id) }
+    cancel("canceled")
+    finish("unstarted", physics, 0)
+    expect held_by(groups) == [1006, 1006, 1000, 0] and minutes_of(groups) == [0, 0, 0, 0]
+
+    // Neither a second finish nor a late start changes anything.
+    now = Clock.now()
+    for _ in 0..2 { expect post_finish("p", physics, 300, now).status() == 200 }
+    launch("p")
+    expect held_by(groups) == [6, 6, 0, 0] and minutes_of(groups) == [300, 300, 300, 0]
+  })
+}
+
+test "a hold neither fades nor lapses, and the job may use more than it held" {
+  with_server(() => {
+    science = add_group(cluster, "Science", 60)
+    finish("done", science, 600)
+    submit("s1", science, (10, 100))
+    launch("s1")
+    scene.restart_after(one_week)
+    expect faded_minutes_of(science) == "300"
+    expect held_by([science]) == [1000]
+
+    finish("s1", science, 5000)
+    expect faded_minutes_of(science) == "5300"
+    expect minutes_of([science]) == [5600] and held_by([science]) == [0]
+  })
+}
+
+test "a start that would take the cluster's holds past 10^13 leaves its job waiting" {
+  set_time_limit(5m)
+  with_server(() => {
+    for n in 0..1000 {
+      submit("large{n}", cluster, (100_000, 100_000))
+      launch("large{n}")
+    }
+
+    lab = add_group(cluster, "Lab")
+    submit("small", lab, (1, 1))
+    submit("bare", lab)
+    expect is_conflict(post_report("small", "start"), "too_much_held")
+    for id in ["bare", "large0"] { launch(id) }
+    expect scene.queue_order() == "small" and held_by([cluster, lab]) == [10.pow(13), 0]
+
+    finish("large0", cluster, 1)
+    launch("small")
+  })
+}
+
+test "however a job's reports race, it holds its minutes just if it's left running" {
+  set_time_limit(5m)
+  with_server(() => {
+    lab = add_group(cluster, "Lab")
+    for (id, limit) in [("a", 100), ("b", 7)] {
+      submit(id, lab, (10, limit))
+      launch(id)
+    }
+
+    now = Clock.now()
+    statuses = simulate(only: [], () => tasks.map_index(5, report => match report {
+      0 => post_report("a", "requeue", 1).status()
+      1 => post_report("a", "start", 1).status()
+      2 => post_finish("b", lab, 3, now).status()
+      3 => post_report("a", "start", 2).status()
+      else => post_report("b", "requeue", 1).status()
+    }))
+
+    // The last two only count if they came after a's requeue, and before b's finish.
+    (a, b) = (admin().get("/jobs/a"), admin().get("/jobs/b"))
+    is_running = a.text_at("state") == "running"
+    expect statuses[..3] == [200, 200, 200] and a.int_at("run") == 2
+    expect statuses[3] == if is_running { 200 } else { 409 }
+    expect statuses[4] == if b.int_at("run") == 2 { 200 } else { 409 }
+    expect held_by([cluster, lab]) == if is_running { [1000, 1000] } else { [0, 0] }
+    expect minutes_of([cluster, lab]) == [3, 3]
+  })
+}
+
+test "whatever fails, a report that's sent again changes a hold once" {
+  set_time_limit(5m)
+  (action, held) = each(("start", 1000), ("requeue", 0))
+  with_server(() => {
+    lab = add_group(cluster, "Lab")
+    submit("a", lab, (10, 100))
+    if action == "requeue" { launch("a") }
+    _ = simulate(() => post_report("a", action, 1))
+    expect post_report("a", action, 1).status() == 200
+    expect held_by([cluster, lab]) == [held, held]
   })
 }

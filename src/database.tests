@@ -1,14 +1,18 @@
 import keys
 import sql
+import time
 import server/scenarios
 import server/test_db
 import ./main
 import ./scene {
   add_group, admin, ask, ask_as, cluster, faded_minutes_of, finish, minutes_of, submit, with_server,
 }
+import ./usage
 
 with scenarios
 with Keys, keys.KeyChecks = scene.secrets()
+
+// ## The rules that Postgres keeps
 
 // Sends a write that no route would, and returns why the database refused it.
 fn refusal(statement: Sql) -> Text {
@@ -68,6 +72,16 @@ test "the database refuses a write that would put a hold wrong" {
   })
 }
 
+// ## Databases that earlier builds wrote
+
+// The migrations that each of those builds had.
+const steps_before_holds = Migrations.steps[..15]      // The next is add_job_figures.
+const steps_before_marks = Migrations.steps[..21]      // The next is add_job_urgent.
+const steps_before_name_rule = Migrations.steps[..23]  // The next is create_queue_note.
+
+// The week in which a scene's clock starts, so that use from it hasn't faded.
+const this_week = usage.week_of(time.parse("2027-03-01T09:00:00Z") else panic("that's a time"))
+
 // The writes of a build from before holds and runs, in turns 1 to 10.
 const old_writes: [Sql] = [
   """
@@ -91,8 +105,9 @@ const old_writes: [Sql] = [
       select id, parent_id, name, head_id, shares, own_shares, 0, 0, 0, 0, 0, 0, 10
       from share_group where id <= 2),
     charged as (
-      update share_group set minutes = 900, ticks = 900 * 65536, week = 2982,
-        own_minutes = 900 * (id - 1), own_ticks = 900 * 65536 * (id - 1), own_week = 2982 * (id - 1)
+      update share_group set minutes = 900, ticks = 900 * 65536, week = {this_week},
+        own_minutes = 900 * (id - 1), own_ticks = 900 * 65536 * (id - 1),
+        own_week = {this_week} * (id - 1)
       where id <= 2)
     update job set state = 'finished', left_revision = 10, left_at = now(), finished_at = now(),
       minutes = 900, charged_revision = 10
@@ -101,7 +116,7 @@ const old_writes: [Sql] = [
 ]
 
 test "a database from before holds and runs keeps its queue, totals and comparisons" {
-  test_db.run(main.main, Migrations.steps[..15], inserts: old_writes, () => {
+  test_db.run(main.main, steps_before_holds, inserts: old_writes, () => {
     expect scene.queue_order() == "a s" and scene.held_by([1, 2, 3]) == [0, 0, 0]
     expect minutes_of([2]) == [900] and faded_minutes_of(2) == "900"
     for id in ["s", "running", "canceled", "finished"] {
@@ -154,7 +169,7 @@ const unmarked_writes: [Sql] = [
 ]
 
 test "a database from before marks keeps its queue, totals and explanations, and takes a mark" {
-  test_db.run(main.main, Migrations.steps[..21], inserts: old_writes + unmarked_writes, () => {
+  test_db.run(main.main, steps_before_marks, inserts: old_writes + unmarked_writes, () => {
     expect scene.queue_order() == "running a last s" and scene.held_by([1, 2, 3]) == [100, 0, 100]
     expect minutes_of([2]) == [900] and faded_minutes_of(2) == "900"
     for id in ["s", "a", "last", "held", "running", "canceled", "finished"] {
@@ -202,7 +217,7 @@ const loose_names: [Sql] = [
 ]
 
 test "a stored name that would now be refused stays, and its group or account works as before" {
-  test_db.run(main.main, Migrations.steps[..23], inserts: loose_names, () => {
+  test_db.run(main.main, steps_before_name_rule, inserts: loose_names, () => {
     head = scene.with_token("head", admin().post("/accounts/2/token", "").text_at("token"))
     expect scene.queue_order() == "x y"
     expect head.get("/accounts").text_at("items.1.name") == "   "

@@ -1,7 +1,11 @@
 #!/bin/sh
 set -e
 # Runs the built program on a large cluster: 10,000 groups side by side, 10,000 more in a chain, and
-# 200,000 waiting jobs, or as many as JOBS says.
+# 200,000 waiting jobs, or as many as JOBS says. In turn, it tries:
+# - the queue, comparisons and the largest charge, at the bottom of the chain
+# - the largest hold there, and a requeue that overtakes its start
+# - two jobs with 100,000 runs each, or as many as RUNS says
+# - marks: at the bottom of the chain, on half of one group's long queue, and on one job over and over
 
 waiting=${JOBS:-200000}
 export ADMIN_TOKEN=the-token-for-this-script

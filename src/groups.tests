@@ -1,8 +1,11 @@
 import keys
 import tasks
-import server/scenarios { anonymous }
+import server/scenarios { Reply, anonymous }
 import server/test_db
-import ./scene { add_group, add_person, admin, cluster, is_conflict, post_group, with_server }
+import ./scene {
+  add_group, add_person, admin, cluster, is_conflict, is_refused, patch_mark, post_group, submit,
+  with_server,
+}
 
 with scenarios
 with Keys, keys.KeyChecks = scene.secrets()
@@ -34,7 +37,7 @@ test "a group needs a parent, a name of its own, some shares and a head who exis
     science = add_group(cluster, "Science", 1)
     expect post_group(admin(), 99, "Arts", 1).status() == 404
     expect is_conflict(post_group(admin(), cluster, "Science", 1), "name_taken")
-    expect post_group(admin(), cluster, "Arts", 1, 99).text_at("code") == "unknown_head"
+    expect is_refused(post_group(admin(), cluster, "Arts", 1, 99), 400, "unknown_head")
     for name in ["", " ", "a\u{0}b", "a".repeat(101)] {
       expect post_group(admin(), cluster, name, 1).status() == 400
     }
@@ -96,6 +99,48 @@ test "a change can't move a group, or give it what a new one couldn't have" {
   })
 }
 
+test "a change is refused for its caller, a bad name, its shares, its head and a taken name, in turn" {
+  with_server(() => {
+    (head, other) = (add_person("head"), add_person("other"))
+    lab = "/groups/{add_group(cluster, "Lab", head_id: head.id)}"
+    _ = add_group(cluster, "Arts")
+
+    expect other.client.patch(lab, `{"name":"B "}`).status() == 403
+    expect head.client.patch(lab, `{"name":"B ","shares":9}`).status() == 400
+    expect is_refused(head.client.patch(lab, `{"name":"Arts","shares":9}`), 403, "not_head")
+    expect is_refused(admin().patch(lab, `{"name":"Arts","head_id":99}`), 400, "unknown_head")
+    expect is_conflict(head.client.patch(lab, `{"name":"Arts"}`), "name_taken")
+
+    // Repeating its shares and its head isn't a change to them.
+    repeated = json.object().put("shares", 1).put("head_id", head.id).put("own_shares", 4).finish()
+    for body in [repeated, `{}`] { expect head.client.patch(lab, body).status() == 204 }
+
+    shown = admin().get(lab)
+    expect shown.text_at("name") == "Lab" and shown.int_at("head_id") == head.id
+    expect shown.int_at("shares") == 1 and shown.int_at("own_shares") == 4
+  })
+}
+
+test "the whole cluster can have a head, and a headship that they gave out outlasts theirs" {
+  with_server(() => {
+    ann = add_person("ann")
+    root = "/groups/{cluster}"
+    expect admin().patch(root, json.object().put("head_id", ann.id).finish()).status() == 204
+    created = post_group(ann.client, cluster, "Lab", 1, ann.id)
+    expect created.status() == 201
+    lab = created.int_at("id")
+    expect ann.client.patch("/groups/{lab}", `{"shares":2}`).status() == 204
+    for body in [`{"shares":2}`, `{"head_id":null}`] {
+      expect is_refused(ann.client.patch(root, body), 403, "not_head")
+    }
+
+    expect admin().patch(root, `{"head_id":null}`).status() == 204
+    submit("x", lab)
+    expect ann.client.patch("/groups/{lab}", `{"shares":3}`).status() == 403
+    expect patch_mark(ann.client, "x", true).status() == 204
+  })
+}
+
 test "each person may make just the changes that their place in the tree allows" {
   with_server(() => {
     people = ["dean", "chair", "own", "below", "beside", "nobody"].map(name => add_person(name))
@@ -138,15 +183,38 @@ test "a head who is being replaced changes shares before that, or not at all" {
 
 // ## Names
 
-// The statuses of creating a group, renaming another and creating an account, all with this name.
-fn try_name(name: Str, renamed_id: Int) -> [Int; 3] {
+// Creates a group, renames another and creates an account, all with this name.
+fn send_name(name: Str, renamed_id: Int) -> [Reply; 3] {
   [
-    post_group(admin(), cluster, name, 1).status(),
-    admin().patch("/groups/{renamed_id}", json.object().put("name", name).finish()).status(),
-    admin()
-      .post("/accounts", json.object().put("name", name).put("role", "researcher").finish())
-      .status(),
+    post_group(admin(), cluster, name, 1),
+    admin().patch("/groups/{renamed_id}", json.object().put("name", name).finish()),
+    admin().post("/accounts", json.object().put("name", name).put("role", "researcher").finish()),
   ]
+}
+
+fn try_name(name: Str, renamed_id: Int) -> List<Int> {
+  send_name(name, renamed_id).map(reply => reply.status())
+}
+
+test "a name has 1 to 100 characters, and a refusal says what's wrong with it" {
+  with_server(() => {
+    lab = add_group(add_group(cluster, "Science"), "Lab")
+    length = "name: must be 1 to 100 characters"
+    spaces = "name: must have no control character, and no white space at either end"
+    invalid = "name: isn't valid"
+    for (name, if_new, if_renamed) in [
+      ("", length, invalid),
+      ("x".repeat(101), length, invalid),
+      ("   ", spaces, invalid),
+      ("B ", spaces, spaces),
+    ] {
+      replies = send_name(name, lab)
+      expect replies.all(reply => reply.status() == 400 and reply.text_at("field") == "name")
+      expect replies.map(reply => reply.text_at("error")) == [if_new, if_renamed, if_new]
+    }
+
+    expect try_name("é".repeat(100), lab) == [201, 204, 201]
+  })
 }
 
 test "a name can't begin or end with white space, or have a control character" {
@@ -179,9 +247,9 @@ test "each space and control character is refused just where it should be, and i
           | 0x205f | 0x3000
         c = Char.of(u32(code)) else panic("that's a character")
         for (name, is_at_an_end) in [("{c}x", true), ("x{c}", true), ("x{c}x", false)] {
-          is_refused = is_control or (is_space and is_at_an_end)
+          is_bad = is_control or (is_space and is_at_an_end)
           expect (name, try_name(name, lab))
-            == (name, if is_refused { [400, 400, 400] } else { [201, 204, 201] })
+            == (name, if is_bad { [400, 400, 400] } else { [201, 204, 201] })
         }
       }
     }

@@ -223,6 +223,17 @@ test "a job that has gone back can be canceled or finished, and its hold only en
   })
 }
 
+test "a cancel is for the whole job whatever run it names, and a bad submission then gets 400" {
+  with_server(() => {
+    submit("x", add_group(cluster, "Lab"))
+    requeue("x")
+    canceled = post_report("x", "cancel", 1)
+    expect canceled.status() == 200 and canceled.text_at("state") == "canceled"
+    expect canceled.int_at("run") == 2
+    expect admin().post("/jobs", `{"id":"x","group_id":2,"processors":10}`).status() == 400
+  })
+}
+
 test "a start or a requeue has to give its run once the job has gone back" {
   with_server(() => {
     lab = add_group(cluster, "Lab")

@@ -1,5 +1,5 @@
 // Tests of the whole service.
-import json
+import json { Json }
 import random
 import server/access_test { Customer }
 import server/scenarios
@@ -12,6 +12,8 @@ import ./scene {
 
 with scenarios
 with Keys, keys.KeyChecks = scene.secrets()
+
+// ## Against the plain model
 
 // Makes one change to both the service and the model. Small figures make ties likely.
 fn take_step(edit plain: Model, edit rng: random.Rng, step: Int) {
@@ -171,6 +173,42 @@ test "holds and explanations agree with it while a few jobs keep going back" {
     }
   })
 }
+
+// ## Pages
+
+data Listed is Json { id: Int }
+data Listing is Json { items: List<Listed>, next: Text? }
+
+// Follows each page's `next` until there's none, and returns the ids on each.
+fn ids_by_page(path: Str, filter: Str = "") -> List<List<Int>> {
+  var pages = List<List<Int>>(), after = ""
+  loop {
+    page = json.decode<Listing>(admin().get("{path}?{filter}{after}").body)
+    pages.push(page.items.map(item => item.id))
+    after = "&after={page.next else return pages}"
+  }
+}
+
+fn ids_from(first: Int, last: Int) -> List<Int> {
+  List.filled_by(last - first + 1, at => first + at)
+}
+
+test "groups and accounts come in pages of 1,000" {
+  set_time_limit(5m)
+  with_server(() => {
+    for n in 0..1001 { _ = add_group(cluster, "g{n}") }
+    for n in 0..1000 {
+      body = json.object().put("name", "a{n}").put("role", "researcher").finish()
+      expect admin().post("/accounts", body).status() == 201
+    }
+
+    expect ids_by_page("/groups") == [ids_from(1, 1000), [1001, 1002]]
+    expect ids_by_page("/groups", "parent_id=1") == [ids_from(2, 1001), [1002]]
+    expect ids_by_page("/accounts") == [ids_from(1, 1000), [1001]]
+  })
+}
+
+// ## Rights
 
 fn set_up_head(name: Str) -> Customer {
   head = add_person(name)

@@ -4,7 +4,7 @@ import server/scenarios { anonymous }
 import server/test_db
 import ./scene {
   add_group, add_person, admin, ask, cancel, cluster, finish, is_conflict, is_urgent, launch, mark,
-  patch_mark, post_report, submit, with_server,
+  patch_mark, post_report, requeue, submit, with_server,
 }
 
 with scenarios
@@ -73,6 +73,19 @@ test "only a waiting or running job can be marked, and one that has ended keeps 
         expect is_urgent(id) == was_urgent
       }
     }
+  })
+}
+
+test "a mark is refused for an unknown job, its caller, its body and an ended job, in turn" {
+  with_server(() => {
+    (lab, researcher) = (add_group(cluster, "Lab"), add_person("researcher"))
+    submit("x", lab)
+    requeue("x")
+    cancel("x")
+    expect researcher.client.patch("/jobs/unknown", `{}`).status() == 404
+    expect researcher.client.patch("/jobs/x", `{}`).status() == 403
+    expect admin().patch("/jobs/x", `{}`).status() == 400
+    expect is_conflict(patch_mark(admin(), "x", true), "job_ended")
   })
 }
 

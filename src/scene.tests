@@ -25,9 +25,11 @@ pub fn with_token(name: Str, token: Str) -> TestClient {
 
 pub fn admin() -> TestClient { with_token("admin", admin_token) }
 
-pub fn is_conflict(reply: Reply, code: Str) -> Bool {
-  reply.status() == 409 and reply.text_at("code") == code
+pub fn is_refused(reply: Reply, status: Int, code: Str) -> Bool {
+  reply.status() == status and reply.text_at("code") == code
 }
+
+pub fn is_conflict(reply: Reply, code: Str) -> Bool { is_refused(reply, 409, code) }
 
 pub data Person { id: Int, client: TestClient }
 

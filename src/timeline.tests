@@ -159,6 +159,22 @@ test "a start that's sent after midnight is explained by Monday's figures, thoug
   })
 }
 
+test "a finish that's dated just after midnight counts in the week that it's posted in" {
+  with_server(() => {
+    (a, b) = (add_group(cluster, "A"), add_group(cluster, "B"))
+    submit("a", a)
+    submit("b", b)
+    scene.restart_after(midnight() - 2m - Clock.now())
+    expect post_finish("early", a, 1000, midnight() + 1m).status() == 200
+    expect faded_minutes_of(a) == "1000" and scene.queue_order() == "b a"
+
+    scene.restart_after(4m)
+    expect post_finish("late", b, 600, midnight() + 1m).status() == 200
+    expect faded_minutes_of(a) == "500" and faded_minutes_of(b) == "600"
+    expect scene.queue_order() == "a b"
+  })
+}
+
 test "a queue that's read while the clock is a year ahead changes no later queue or explanation" {
   with_server(() => {
     add_rivals()

@@ -1,31 +1,24 @@
-// The route that says why one job goes before another.
+// The route that says why one job goes before another, and its reply.
 import error
 import json { Json }
 import server/db { Tx }
 import server/http { SignedIn }
 import server/verbs { Verbs }
 import ./access { Caller }
+import ./explanation { Reason, explain, reason_for }
 import ./group { Group }
-import ./history { History }
+import ./history
 import ./job { Job, JobId, JobView }
 import ./marks
+import ./occasion { Occasion }
 import ./queue_notes
 import ./ranking { Branch, Separation, Waiting }
-import ./timeline { Instant }
+import ./timeline
 import ./usage
-import ./standing { Standing }
 
 pub fn add_routes(edit router: http.Router<Caller>) { router.query("GET /comparison", compare) }
 
 data Pair is http.Query { a: JobId, b: JobId }
-
-type Reason =
-  | less_use_per_share
-  | more_shares
-  | older_sibling
-  | urgent
-  | submitted_first
-  | never_waited_together
 
 data Level { depth: Int, within_id: Int, within_name: Text }
 
@@ -86,62 +79,6 @@ fn compare(_: SignedIn<Caller>, edit tx: Tx, pair: Pair) -> Comparison {
 // A job as it is now, and the mark that it had on the occasion that's explained.
 data Compared { job: Job, was_urgent: Bool }
 
-// The point in history that a comparison is about.
-data Occasion {
-  when: Instant,
-  waited_together: Bool,
-
-  // Whether that queue ended with each job's start.
-  a_started: Bool,
-  b_started: Bool,
-}
-
-// Standings move on, so go back to the last queue that had both jobs, if there was one.
-fn Occasion.new(a: History, b: History, now: Instant) -> Occasion {
-  // No later queue had both.
-  claim every revision: Int {
-    if revision <= now.revision and a.was_waiting(revision) and b.was_waiting(revision) {
-      result.waited_together and revision <= result.when.revision
-    }
-  }
-
-  claim if result.waited_together {
-    a.was_waiting(result.when.revision)
-      and b.was_waiting(result.when.revision)
-      and (result.when == now or a.left_just_after(result.when) or b.left_just_after(result.when))
-  }
-
-  claim result.a_started == (result.waited_together and a.started_just_after(result.when))
-  claim result.b_started == (result.waited_together and b.started_just_after(result.when))
-
-  var a_count = a.waits.size, b_count = b.waits.size
-  while a_count > 0 and b_count > 0 {
-    // No queue had both jobs during any wait that has been passed over.
-    invariant every i, ours in a.waits {
-      every j, theirs in b.waits {
-        if i >= a_count or j >= b_count { not ours.overlaps(theirs, now) }
-      }
-    }
-
-    (a_wait, b_wait) = (a.waits[a_count - 1], b.waits[b_count - 1])
-    parted = min(a_wait.departure() else now, b_wait.departure() else now)
-    if max(a_wait.joined_revision, b_wait.joined_revision) <= parted.revision {
-      return Occasion {
-        when: parted,
-        waited_together: true,
-        a_started: a_wait.ended_in_start and a_wait.departure() == parted,
-        b_started: b_wait.ended_in_start and b_wait.departure() == parted,
-      }
-    }
-
-    // The later of the two waits began after all of the other job's had ended.
-    if a_wait.joined_revision > b_wait.joined_revision { a_count -= 1 } else { b_count -= 1 }
-  }
-
-  newer = if a.job.arrived_revision < b.job.arrived_revision { b.job } else { a.job }
-  Occasion { when: newer.arrival(), waited_together: false, a_started: false, b_started: false }
-}
-
 spec fn Side.shows(self, branch: Branch) -> Bool {
   @job.id == branch.job_id
     and (@group_id, @group_name) == (branch.group.id, branch.group.name)
@@ -149,23 +86,6 @@ spec fn Side.shows(self, branch: Branch) -> Bool {
     and @shares == branch.standing.shares
     and @held_minutes == branch.standing.held_minutes
     and identical(@faded_minutes, usage.in_minutes(branch.standing.ticks))
-}
-
-spec fn Reason.is_true_of(self, ahead: Branch, behind: Branch) -> Bool {
-  (ours, theirs) = (ahead.standing, behind.standing)
-  match self {
-    :less_use_per_share => ours.load() * theirs.shares < theirs.load() * ours.shares
-    :more_shares =>
-      ours.load() * theirs.shares == theirs.load() * ours.shares and ours.shares > theirs.shares
-    :older_sibling => ours.load() == theirs.load()
-      and ours.shares == theirs.shares
-      and ahead.group.id < behind.group.id
-    :urgent =>
-      ahead.is_own_jobs and behind.is_own_jobs and ahead.job_is_urgent and not behind.job_is_urgent
-    :submitted_first =>
-      ahead.is_own_jobs and behind.is_own_jobs and ahead.job_is_urgent == behind.job_is_urgent
-    :never_waited_together => true
-  }
 }
 
 spec fn Comparison.reports(self, found: Separation, first: Side, second: Side) -> Bool {
@@ -201,13 +121,8 @@ fn Comparison.new(a: Compared, b: Compared, groups: [Group], occasion: Occasion)
 
   started_out_of_turn = if found.behind.job_id == a.job.id { a_started } else { b_started }
   reason = if waited_together { reason_for(found) } else { Reason.never_waited_together }
-  var explanation = explain(found, reason)
-  if started_out_of_turn {
-    explanation += " The scheduler started job {found.behind.job_id} first anyway."
-  }
-
   Comparison {
-    explanation,
+    explanation: explain(found, reason, started_out_of_turn),
     ahead: if waited_together { found.ahead.job_id } else { none },
     reason,
     level: Level { depth: found.depth, within_id: found.within.id, within_name: found.within.name },
@@ -234,54 +149,4 @@ fn side_of(shown: Job, found: Separation) -> Side {
     faded_minutes: usage.in_minutes(branch.standing.ticks),
     held_minutes: branch.standing.held_minutes,
   }
-}
-
-fn reason_for(found: Separation) -> Reason {
-  if found.ahead.is_own_jobs and found.behind.is_own_jobs {
-    if found.ahead.job_is_urgent != found.behind.job_is_urgent { return :urgent }
-    return :submitted_first
-  }
-
-  match standing.ground(found.ahead.standing, found.behind.standing) {
-    :less_use_per_share => :less_use_per_share
-    :more_shares => :more_shares
-    :older => :older_sibling
-  }
-}
-
-fn explain(found: Separation, reason: Reason) -> Text {
-  is_exact = rounding_misleads(found.ahead.standing, found.behind.standing, reason)
-  (ahead, behind) = (describe(found.ahead, is_exact), describe(found.behind, is_exact))
-  tie = "{ahead} and {behind} had used the same for their shares"
-  place = "at level {found.depth}, within {found.within.name}"
-  cause = match reason {
-    :never_waited_together =>
-      return "These jobs part {place}, but they were never in the queue together."
-    :less_use_per_share => "{ahead} had used less per share than {behind}"
-    :more_shares => "{tie}, and a tie goes to more shares"
-    :older_sibling => "{tie}, and between equal shares a tie goes to the older"
-    :urgent => "both are that group's own jobs, and it was marked urgent"
-    :submitted_first => "both are that group's own jobs, and it was submitted first"
-  }
-
-  "Job {found.ahead.job_id} ranked ahead of job {found.behind.job_id} {place}: {cause}."
-}
-
-// True if figures with two places wouldn't bear the reason out.
-fn rounding_misleads(ahead: Standing, behind: Standing, reason: Reason) -> Bool {
-  ours = i128(shown_hundredths(ahead)) * behind.shares
-  theirs = i128(shown_hundredths(behind)) * ahead.shares
-  if reason == :less_use_per_share { ours >= theirs } else { ours != theirs }
-}
-
-fn shown_hundredths(shown: Standing) -> Int {
-  usage.in_hundredths(shown.ticks) + shown.held_minutes * 100
-}
-
-fn describe(branch: Branch, is_exact: Bool) -> Text {
-  name = if branch.is_own_jobs { "{branch.group.name}'s own jobs" } else { "{branch.group.name}" }
-  Standing { ticks, held_minutes, shares } = branch.standing
-  faded = if is_exact { usage.exact_text(ticks) } else { usage.rounded_text(ticks) }
-  held = if held_minutes > 0 { " and {held_minutes} held" } else { "" }
-  "{name} ({faded} faded{held} minutes on {shares.with_noun("share", "shares")})"
 }

@@ -17,6 +17,8 @@ fn verdict(a: Str, b: Str) -> Text {
   fields.map(field => reply.json_at(field)).join(" ").replace("\"", "")
 }
 
+// ## What separates two jobs
+
 test "it names the level at which two jobs part, and what decided there" {
   with_server(() => {
     (science, arts) = (add_group(cluster, "Science", 60), add_group(cluster, "Arts", 40))
@@ -42,223 +44,6 @@ test "it names the level at which two jobs part, and what decided there" {
         + "60 shares) had used less per share than Arts (400.00 faded minutes on 40 shares)."
 
     expect ask("a", "a").status() == 400 and ask("a", "unknown").status() == 404
-  })
-}
-
-test "each reason has its own words, and the figures of the two siblings" {
-  with_server(() => {
-    lab = add_group(cluster, "Lab", 7)
-    _ = admin().patch("/groups/{lab}", `{"own_shares":2}`)
-    (small, equal) = (add_group(lab, "Small", 1), add_group(lab, "Equal", 2))
-    for (id, owner, minutes) in [("e", equal, 20), ("s", small, 10), ("own", lab, 20)] {
-      finish("{id}-done", owner, minutes)
-      submit(id, owner)
-    }
-
-    submit("later", lab)
-    expect ask("s", "own").text_at("explanation")
-      == "Job own ranked ahead of job s at level 2, within Lab: Lab's own jobs (20.00 faded "
-        + "minutes on 2 shares) and Small (10.00 faded minutes on 1 share) had used the same for "
-        + "their shares, and a tie goes to more shares."
-    expect ask("e", "own").text_at("explanation")
-      == "Job own ranked ahead of job e at level 2, within Lab: Lab's own jobs (20.00 faded "
-        + "minutes on 2 shares) and Equal (20.00 faded minutes on 2 shares) had used the same for "
-        + "their shares, and between equal shares a tie goes to the older."
-    expect ask("later", "own").text_at("explanation")
-      == "Job own ranked ahead of job later at level 2, within Lab: both are that group's own "
-        + "jobs, and it was submitted first."
-    expect ask("s-done", "e").text_at("explanation")
-      == "These jobs part at level 2, within Lab, but they were never in the queue together."
-
-    // The whole lab has 7 shares and 50 minutes, but only its own jobs stand at this level.
-    fields = ["group_name", "own_jobs_only", "shares", "faded_minutes"]
-    for other in ["s", "later"] {
-      reply = ask("own", other)
-      expect fields.map(field => reply.json_at("a.{field}")).join(" ") == `"Lab" true 2 20`
-    }
-  })
-}
-
-test "its figures are as of when the first job left the queue, or now if both are waiting" {
-  with_server(() => {
-    for id in ["a", "b"] { submit(id, cluster) }
-    scene.restart_after(1h)
-    expect ask("a", "b").is_time_near("as_of", 0s)
-
-    (first, second) = each(("a", "b"), ("b", "a"))
-    match each("start", "cancel", "finish") {
-      "finish" => finish(first, cluster, 1)
-      action => expect post_report(first, action).status() == 200
-    }
-
-    scene.restart_after(2h)
-    expect ask("a", "b").is_time_near("as_of", -2h)
-    finish(second, cluster, 1)
-    expect ask("a", "b").is_time_near("as_of", -2h)
-  })
-}
-
-test "it explains a start by the queue at the time, whatever has changed since" {
-  with_server(() => {
-    (science, arts) = (add_group(cluster, "Science"), add_group(cluster, "Arts"))
-    submit("s", science)
-    submit("a", arts)
-    finish("1", science, 100)
-    explained = ask("s", "a").text_at("explanation")
-
-    // A scheduler needn't report the start. A job's own minutes still don't count against it.
-    if each(true, false) { launch("a") }
-    finish("a", arts, 9000)
-    _ = admin().patch("/groups/{science}", `{"shares":50}`)
-    scene.restart_after(scene.one_week)
-    launch("s")
-    finish("s", science, 1)
-
-    expect verdict("s", "a") == "a less_use_per_share 1 Cluster"
-    expect ask("s", "a").text_at("explanation") == explained
-    expect ask("s", "a").json_at("started_out_of_turn") == "false"
-  })
-}
-
-test "it says when the scheduler didn't follow the queue" {
-  with_server(() => {
-    for id in ["first", "backfilled", "canceled"] { submit(id, cluster) }
-    launch("backfilled")
-    cancel("canceled")
-    expect verdict("first", "backfilled") == "first submitted_first 1 Cluster"
-    expect ask("first", "backfilled").json_at("started_out_of_turn") == "true"
-    expect ask("first", "backfilled").contains("The scheduler started job backfilled first anyway.")
-    expect ask("first", "canceled").json_at("started_out_of_turn") == "false"
-  })
-}
-
-test "a job whose start was never reported isn't said to have started out of turn" {
-  with_server(() => {
-    for id in ["first", "short"] { submit(id, cluster) }
-    finish("short", cluster, 1)
-    expect verdict("first", "short") == "first submitted_first 1 Cluster"
-    expect ask("first", "short").json_at("started_out_of_turn") == "false"
-  })
-}
-
-test "neither of two jobs is ahead if they never waited together" {
-  with_server(() => {
-    submit("early", add_group(cluster, "Science"))
-    launch("early")
-    arts = add_group(cluster, "Arts", each(1, 2))  // With 2 shares, it would have been ahead.
-    submit("late", arts)
-    finish("unqueued", arts, 5)
-    expect verdict("early", "late") == "null never_waited_together 1 Cluster"
-    expect ask("early", "late").json_at("started_out_of_turn") == "false"
-    expect verdict("unqueued", "late") == "null never_waited_together 2 Arts"
-  })
-}
-
-test "jobs that never waited together have the figures from when the later one arrived" {
-  with_server(() => {
-    (science, arts) = (add_group(cluster, "Science", 3), add_group(cluster, "Arts"))
-    finish("early", science, 100)
-    scene.restart_after(scene.one_week)
-    finish("late", arts, 7)
-    _ = admin().patch("/groups/{science}", `{"name":"Renamed","shares":9}`)
-    scene.restart_after(scene.one_week)
-
-    reply = ask("early", "late")
-    expect reply.text_at("as_of") == reply.text_at("b.job.arrived_at")
-    expect reply.text_at("a.group_name") == "Science" and reply.int_at("a.shares") == 3
-    expect reply.json_at("a.faded_minutes") == "50" and reply.json_at("b.faded_minutes") == "0"
-  })
-}
-
-test "a job that has gone back is compared in whichever of its runs last met the other" {
-  with_server(() => {
-    for id in ["x", "y"] { submit(id, cluster) }
-    launch("y")
-    as_of = ask("x", "y").text_at("as_of")
-    scene.restart_after(1h)
-    cancel("x")
-    submit("z", cluster)
-    cancel("z")
-    submit("w", cluster)
-    expect verdict("y", "w") == "null never_waited_together 1 Cluster"
-
-    for run in 1..=3 {
-      requeue("y", run)
-      expect verdict("x", "y") == "x submitted_first 1 Cluster"
-      expect ask("x", "y").json_at("started_out_of_turn") == "true"
-      expect ask("x", "y").text_at("as_of") == as_of
-      expect verdict("y", "z") == "null never_waited_together 1 Cluster"
-      expect ask("y", "z").text_at("as_of") == ask("y", "z").text_at("b.job.arrived_at")
-      expect verdict("y", "w") == "y submitted_first 1 Cluster"
-      launch("y", run + 1)
-    }
-  })
-}
-
-test "a start out of turn is only told of until the two jobs wait together again" {
-  with_server(() => {
-    for id in ["first", "backfilled"] { submit(id, cluster) }
-    launch("backfilled")
-    requeue("backfilled")
-    expect ask("first", "backfilled").json_at("started_out_of_turn") == "false"
-
-    action = each("start", "cancel")
-    expect post_report("backfilled", action, 2).status() == 200
-    expect ask("first", "backfilled").json_at("started_out_of_turn") == "{action == "start"}"
-  })
-}
-
-test "an explanation's figures aren't rounded so far that they say the opposite" {
-  with_server(() => {
-    (science, arts) = (add_group(cluster, "Science", 60), add_group(cluster, "Arts", 10))
-    long_ago = Clock.now() - scene.one_week * 16
-    for (id, faculty, minutes) in [("s", science, 900), ("a", arts, 300)] {
-      expect scene.post_finish("{id}-done", faculty, minutes, long_ago).status() == 200
-      submit(id, faculty)
-    }
-
-    expect ask("s", "a").text_at("explanation")
-      == "Job s ranked ahead of job a at level 1, within Cluster: Science (0.01373291015625 faded "
-        + "minutes on 60 shares) had used less per share than Arts (0.00457763671875 faded minutes "
-        + "on 10 shares)."
-  })
-}
-
-test "it gives each side's held minutes as they were then" {
-  with_server(() => {
-    science = scene.add_close_faculties()
-    launch("s1")
-    explanation =
-      "Job a1 ranked ahead of job s2 at level 1, within Cluster: Arts (800.00 faded minutes on 40 "
-        + "shares) had used less per share than Science (600.00 faded and 1000 held minutes on 60 "
-        + "shares)."
-    expect ask("a1", "s2").text_at("explanation") == explanation
-
-    // A job's own hold doesn't count against it.
-    before = ask("s1", "a1")
-    expect before.text_at("ahead") == "s1"
-    expect before.int_at("a.held_minutes") == 0 and before.int_at("b.held_minutes") == 0
-
-    launch("a1")
-    finish("s1", science, 300)
-    later = ask("a1", "s2")
-    expect later.text_at("explanation") == explanation
-    expect later.int_at("a.held_minutes") == 0 and later.int_at("b.held_minutes") == 1000
-  })
-}
-
-test "a side that holds minutes can tie with one that has used them" {
-  with_server(() => {
-    lab = add_group(cluster, "Lab")
-    finish("done", lab, 6)
-    submit("running", cluster, (2, 3))
-    launch("running")
-    submit("lab", lab)
-    submit("own", cluster)
-    expect ask("lab", "own").text_at("explanation")
-      == "Job own ranked ahead of job lab at level 1, within Cluster: Cluster's own jobs (0.00 "
-        + "faded and 6 held minutes on 1 share) and Lab (6.00 faded minutes on 1 share) had used "
-        + "the same for their shares, and between equal shares a tie goes to the older."
   })
 }
 
@@ -314,6 +99,72 @@ test "a mark moves a job past none of another group's, and changes no figures" {
   })
 }
 
+// ## Which queue is explained
+
+test "its figures are as of when the first job left the queue, or now if both are waiting" {
+  with_server(() => {
+    for id in ["a", "b"] { submit(id, cluster) }
+    scene.restart_after(1h)
+    expect ask("a", "b").is_time_near("as_of", 0s)
+
+    (first, second) = each(("a", "b"), ("b", "a"))
+    match each("start", "cancel", "finish") {
+      "finish" => finish(first, cluster, 1)
+      action => expect post_report(first, action).status() == 200
+    }
+
+    scene.restart_after(2h)
+    expect ask("a", "b").is_time_near("as_of", -2h)
+    finish(second, cluster, 1)
+    expect ask("a", "b").is_time_near("as_of", -2h)
+  })
+}
+
+test "it explains a start by the queue at the time, whatever has changed since" {
+  with_server(() => {
+    (science, arts) = (add_group(cluster, "Science"), add_group(cluster, "Arts"))
+    submit("s", science)
+    submit("a", arts)
+    finish("1", science, 100)
+    explained = ask("s", "a").text_at("explanation")
+
+    // A scheduler needn't report the start. A job's own minutes still don't count against it.
+    if each(true, false) { launch("a") }
+    finish("a", arts, 9000)
+    _ = admin().patch("/groups/{science}", `{"shares":50}`)
+    scene.restart_after(scene.one_week)
+    launch("s")
+    finish("s", science, 1)
+
+    expect verdict("s", "a") == "a less_use_per_share 1 Cluster"
+    expect ask("s", "a").text_at("explanation") == explained
+    expect ask("s", "a").json_at("started_out_of_turn") == "false"
+  })
+}
+
+test "it gives each side's held minutes as they were then" {
+  with_server(() => {
+    science = scene.add_close_faculties()
+    launch("s1")
+    explanation =
+      "Job a1 ranked ahead of job s2 at level 1, within Cluster: Arts (800.00 faded minutes on 40 "
+        + "shares) had used less per share than Science (600.00 faded and 1000 held minutes on 60 "
+        + "shares)."
+    expect ask("a1", "s2").text_at("explanation") == explanation
+
+    // A job's own hold doesn't count against it.
+    before = ask("s1", "a1")
+    expect before.text_at("ahead") == "s1"
+    expect before.int_at("a.held_minutes") == 0 and before.int_at("b.held_minutes") == 0
+
+    launch("a1")
+    finish("s1", science, 300)
+    later = ask("a1", "s2")
+    expect later.text_at("explanation") == explanation
+    expect later.int_at("a.held_minutes") == 0 and later.int_at("b.held_minutes") == 1000
+  })
+}
+
 test "a start is explained by the marks at the time, whatever they are since" {
   with_server(() => {
     for id in ["x", "y"] { submit(id, cluster) }
@@ -337,86 +188,92 @@ test "a start is explained by the marks at the time, whatever they are since" {
   })
 }
 
-// Up to `most_held` minutes of its load are held, and the rest is faded use.
-fn branch_with(load: usage.Ticks, shares: standing.Shares, most_held: usage.Held = 0) -> Branch {
-  held_minutes = min(most_held, load / usage.ticks_per_minute)
-  ticks = load - held_minutes * usage.ticks_per_minute
-  lab = Group {
-    id: 2,
-    parent_id: 1,
-    name: "Lab",
-    head_id: none,
-    shares,
-    own_shares: 1,
-    total: usage.unused,
-    own_minutes: 0,
-    own_ticks: 0,
-    own_week: 0,
-    held_minutes: 0,
-    own_held_minutes: 0,
-  }
+test "a job that has gone back is compared in whichever of its runs last met the other" {
+  with_server(() => {
+    for id in ["x", "y"] { submit(id, cluster) }
+    launch("y")
+    as_of = ask("x", "y").text_at("as_of")
+    scene.restart_after(1h)
+    cancel("x")
+    submit("z", cluster)
+    cancel("z")
+    submit("w", cluster)
+    expect verdict("y", "w") == "null never_waited_together 1 Cluster"
 
-  Branch {
-    job_id: "job",
-    job_is_urgent: false,
-    group: lab,
-    is_own_jobs: false,
-    standing: standing.Standing { ticks, held_minutes, shares },
-  }
+    for run in 1..=3 {
+      requeue("y", run)
+      expect verdict("x", "y") == "x submitted_first 1 Cluster"
+      expect ask("x", "y").json_at("started_out_of_turn") == "true"
+      expect ask("x", "y").text_at("as_of") == as_of
+      expect verdict("y", "z") == "null never_waited_together 1 Cluster"
+      expect ask("y", "z").text_at("as_of") == ask("y", "z").text_at("b.job.arrived_at")
+      expect verdict("y", "w") == "y submitted_first 1 Cluster"
+      launch("y", run + 1)
+    }
+  })
 }
 
-// Reads the figure that a text begins with, in units of 10^-16 minutes.
-fn figure_in(text: Str) -> i128 {
-  (whole, places) = text.cut(' ').0.cut('.')
-  digits = whole + (places else "").pad_end(16, '0')
-  var figure = i128(0)
-  for digit in digits.bytes {
-    figure = figure * 10 + (digit.to_digit(10) else panic("a digit"))
-  }
-
-  figure
+test "neither of two jobs is ahead if they never waited together" {
+  with_server(() => {
+    submit("early", add_group(cluster, "Science"))
+    launch("early")
+    arts = add_group(cluster, "Arts", each(1, 2))  // With 2 shares, it would have been ahead.
+    submit("late", arts)
+    finish("unqueued", arts, 5)
+    expect verdict("early", "late") == "null never_waited_together 1 Cluster"
+    expect ask("early", "late").json_at("started_out_of_turn") == "false"
+    expect verdict("unqueued", "late") == "null never_waited_together 2 Arts"
+  })
 }
 
-// Reads the held minutes of the side that a text begins with, in the same units.
-fn held_in(text: Str) -> i128 { figure_in(text.cut_text(" faded and ").1 else "0") }
+test "jobs that never waited together have the figures from when the later one arrived" {
+  with_server(() => {
+    (science, arts) = (add_group(cluster, "Science", 3), add_group(cluster, "Arts"))
+    finish("early", science, 100)
+    scene.restart_after(scene.one_week)
+    finish("late", arts, 7)
+    _ = admin().patch("/groups/{science}", `{"name":"Renamed","shares":9}`)
+    scene.restart_after(scene.one_week)
 
-// With any more, this test's own products wouldn't fit in an i128.
-type DrawnShares = Int where 1 <= it <= 100_000_000
-type WeeksIdle = Int where 0 <= it <= 62
-
-test "a reader who divides an explanation's figures by its shares comes to the same verdict" (
-  ticks: [usage.Ticks; 2],
-  shares: [DrawnShares; 2],
-  weeks: WeeksIdle,
-  holds: [usage.Held; 2],
-) {
-  // Sides are drawn apart, level, and a tick from level.
-  per_share = (ticks[0] >> weeks) / (shares[0] + shares[1])
-  used = each(
-    (ticks[0] >> weeks, ticks[1] >> weeks),
-    (per_share * shares[0], per_share * shares[1]),
-    (per_share * shares[0], per_share * shares[1] + 1),
-  )
-  var ahead = branch_with(used.0, shares[0], each(0, holds[0]))
-  var behind = branch_with(used.1, shares[1], each(0, holds[1]))
-  if behind.standing.beats(ahead.standing) { swap(edit ahead, edit behind) }
-  found = Separation { within: ahead.group, depth: 1, ahead, behind }
-  explanation = explain(found, reason_for(found))
-
-  figures = explanation.split('(').list()[1..].map(part => figure_in(part) + held_in(part))
-  (ours, theirs) = (figures[0] * behind.standing.shares, figures[1] * ahead.standing.shares)
-  expect if explanation.contains("had used less") { ours < theirs } else { ours == theirs }
-
-  // Each is also within half a hundredth of the true figure.
-  for at, side in [ahead, behind] {
-    off_by = figures[at] - i128(side.standing.load()) * 5.pow(16)
-    expect -5 * 10.pow(13) <= off_by <= 5 * 10.pow(13)
-  }
+    reply = ask("early", "late")
+    expect reply.text_at("as_of") == reply.text_at("b.job.arrived_at")
+    expect reply.text_at("a.group_name") == "Science" and reply.int_at("a.shares") == 3
+    expect reply.json_at("a.faded_minutes") == "50" and reply.json_at("b.faded_minutes") == "0"
+  })
 }
 
-test "the least use that there can be isn't shown as none" {
-  (ahead, behind) = (branch_with(0, 1), branch_with(1, 1))
-  explanation =
-    explain(Separation { within: ahead.group, depth: 1, ahead, behind }, :less_use_per_share)
-  expect explanation.contains("(0 faded") and explanation.contains("(0.0000152587890625 faded")
+// ## Starts out of turn
+
+test "it says when the scheduler didn't follow the queue" {
+  with_server(() => {
+    for id in ["first", "backfilled", "canceled"] { submit(id, cluster) }
+    launch("backfilled")
+    cancel("canceled")
+    expect verdict("first", "backfilled") == "first submitted_first 1 Cluster"
+    expect ask("first", "backfilled").json_at("started_out_of_turn") == "true"
+    expect ask("first", "backfilled").contains("The scheduler started job backfilled first anyway.")
+    expect ask("first", "canceled").json_at("started_out_of_turn") == "false"
+  })
+}
+
+test "a job whose start was never reported isn't said to have started out of turn" {
+  with_server(() => {
+    for id in ["first", "short"] { submit(id, cluster) }
+    finish("short", cluster, 1)
+    expect verdict("first", "short") == "first submitted_first 1 Cluster"
+    expect ask("first", "short").json_at("started_out_of_turn") == "false"
+  })
+}
+
+test "a start out of turn is only told of until the two jobs wait together again" {
+  with_server(() => {
+    for id in ["first", "backfilled"] { submit(id, cluster) }
+    launch("backfilled")
+    requeue("backfilled")
+    expect ask("first", "backfilled").json_at("started_out_of_turn") == "false"
+
+    action = each("start", "cancel")
+    expect post_report("backfilled", action, 2).status() == 200
+    expect ask("first", "backfilled").json_at("started_out_of_turn") == "{action == "start"}"
+  })
 }

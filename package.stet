@@ -10,4 +10,4 @@ limits src/main.stet
   nobody may use db.unchecked
 
   // All that a read may save is a note of the week that a queue was given in.
-  only src/queue_notes may use db.beside_the_request
+  only src/midnight may use db.beside_the_request

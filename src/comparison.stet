@@ -10,8 +10,8 @@ import ./group { Group }
 import ./history
 import ./job { Job, JobId, JobView }
 import ./marks
+import ./midnight
 import ./occasion { Occasion }
-import ./queue_notes
 import ./ranking { Branch, Separation, Waiting }
 import ./timeline
 import ./usage
@@ -53,16 +53,9 @@ fn compare(_: SignedIn<Caller>, edit tx: Tx, pair: Pair) -> Comparison {
 
   (a, b) = (job.find(edit tx, pair.a), job.find(edit tx, pair.b))
   now = timeline.now(edit tx)
-  var occasion = Occasion(history.of(edit tx, a), history.of(edit tx, b), now)
+  occasion = Occasion(history.of(edit tx, a), history.of(edit tx, b), now)
   revision = occasion.when.revision
-
-  // While one of them was leaving, a queue may have shown both in a later week.
-  both_arrived = max(a.arrived_revision, b.arrived_revision)
-  if revision < now.revision
-      and queue_notes.last_between(edit tx, both_arrived, revision) is some(noted)
-      and noted.week() > occasion.when.week() {
-    occasion.when.at = noted.at
-  }
+  as_of = midnight.as_of(edit tx, occasion.when, max(a.arrived_revision, b.arrived_revision), now)
 
   var above = group.lineage(edit tx, a.group_id) + group.lineage(edit tx, b.group_id)
   above.sort_by_int(listed => listed.id)
@@ -73,6 +66,7 @@ fn compare(_: SignedIn<Caller>, edit tx: Tx, pair: Pair) -> Comparison {
     Compared { job: b, was_urgent: marks.was_urgent(edit tx, b, revision) },
     group.as_of(edit tx, above, revision),
     occasion,
+    as_of,
   )
 }
 
@@ -97,13 +91,20 @@ spec fn Comparison.reports(self, found: Separation, first: Side, second: Side) -
     and if @reason == :never_waited_together { @ahead is none } else { @ahead == first.job.id }
 }
 
-// `groups` has those above the two jobs, as they were on that occasion.
-fn Comparison.new(a: Compared, b: Compared, groups: [Group], occasion: Occasion) -> Comparison {
+// `groups` has those above the two jobs, as they were on that occasion. Their use is faded to
+// the week of `as_of`.
+fn Comparison.new(
+  a: Compared,
+  b: Compared,
+  groups: [Group],
+  occasion: Occasion,
+  as_of: Moment,
+) -> Comparison {
   require a.job.id != b.job.id
   spec job_a = as_waiting(a)
   spec job_b = as_waiting(b)
-  spec week = usage.week_of(occasion.when.at)
-  claim result.as_of == occasion.when.at
+  spec week = usage.week_of(as_of)
+  claim result.as_of == as_of
   claim (result.reason != :never_waited_together) == occasion.waited_together
   claim if result.ahead == a.job.id { result.started_out_of_turn == occasion.b_started }
   claim if result.ahead == b.job.id { result.started_out_of_turn == occasion.a_started }
@@ -115,9 +116,9 @@ fn Comparison.new(a: Compared, b: Compared, groups: [Group], occasion: Occasion)
       or (found.explains(groups, week, job_b, job_a) and result.reports(found, result.b, result.a))
   }
 
-  Occasion { when, waited_together, a_started, b_started } = occasion
+  Occasion { waited_together, a_started, b_started, .. } = occasion
   (older, newer) = if a.job.arrived_revision < b.job.arrived_revision { (a, b) } else { (b, a) }
-  found = ranking.separate(groups, as_waiting(older), as_waiting(newer), when.week())
+  found = ranking.separate(groups, as_waiting(older), as_waiting(newer), usage.week_of(as_of))
 
   started_out_of_turn = if found.behind.job_id == a.job.id { a_started } else { b_started }
   reason = if waited_together { reason_for(found) } else { Reason.never_waited_together }
@@ -127,7 +128,7 @@ fn Comparison.new(a: Compared, b: Compared, groups: [Group], occasion: Occasion)
     reason,
     level: Level { depth: found.depth, within_id: found.within.id, within_name: found.within.name },
     started_out_of_turn,
-    as_of: when.at,
+    as_of,
     a: side_of(a.job, found),
     b: side_of(b.job, found),
   }

@@ -2,13 +2,14 @@
 import ./history { History }
 import ./timeline { Instant }
 
-pub data Occasion {
-  when: Instant,
-  waited_together: Bool,
+// Only `Occasion.new` can make or change one, so its claims are true of each.
+pub type Occasion {
+  pub readonly when: Instant,
+  pub readonly waited_together: Bool,
 
   // Whether that queue ended with each job's start.
-  a_started: Bool,
-  b_started: Bool,
+  pub readonly a_started: Bool,
+  pub readonly b_started: Bool,
 }
 
 // Standings move on, so go back to the last queue that had both jobs, if there was one.

@@ -5,7 +5,7 @@ import server/http { SignedIn }
 import server/verbs { Verbs }
 import ./access { Caller }
 import ./group { Group }
-import ./queue_notes
+import ./midnight
 import ./ranking { Ranking, Waiting }
 import ./timeline
 
@@ -26,7 +26,7 @@ fn show_queue(_: SignedIn<Caller>, request: http.Request, wanted: Wanted) -> Que
     present = timeline.now(edit tx)
     (
       present,
-      queue_notes.is_needed(edit tx, present),
+      midnight.needs_note(edit tx, present),
       tx.all<Group>("select * from {access.groups()} order by id"),
       tx.all<Waiting>("""
         select id, group_id, arrived_revision, urgent from {access.jobs()}
@@ -35,7 +35,7 @@ fn show_queue(_: SignedIn<Caller>, request: http.Request, wanted: Wanted) -> Que
     )
   })
 
-  if needs_note { queue_notes.save(now) }
+  if needs_note { midnight.save_note(now) }
 
   request.compute(() => {
     var ranked = Ranking(groups, jobs, now.week()).queue()

@@ -3,6 +3,7 @@
 import sql { Row }
 import server/db { Tx }
 import server/row
+import ./midnight
 import ./usage { Week }
 
 // A point in the service's history. Each turn has the next revision, and time never goes back.
@@ -25,17 +26,9 @@ pub check Turn { pub revision: Int, pub at: Moment }
 
 // A route calls this through `access.begin_write`.
 pub fn take_turn(edit tx: Tx, arrived: MonotonicTime) -> Turn {
-  at = time_of_write(edit tx, arrived)
+  at = midnight.time_of_write(edit tx, arrived)
   next = row.required(tx.execute_one<Instant>("""
     update timeline set revision = revision + 1, at = greatest(at, {at}) returning revision, at
     """))
   Turn { revision: next.revision, at: next.at }
-}
-
-// A request may wait for a connection before its transaction begins. If midnight passes meanwhile,
-// it stays in the week that it arrived in, since nobody may have been given a queue in the next.
-fn time_of_write(edit tx: Tx, arrived: MonotonicTime) -> Moment {
-  began_at = row.required(tx.one<Moment>("select now()"))
-  arrived_at = began_at - (Clock.monotonic() - arrived)
-  if usage.week_of(arrived_at) < usage.week_of(began_at) { arrived_at } else { began_at }
 }

@@ -7,6 +7,7 @@ import server/row_ids
 import ./access
 import ./timeline { Instant, Turn }
 import ./usage { Held, Minutes }
+import ./wait { Exit, Wait, no_exit }
 
 // The scheduler's own id. It has to go in a path as it is, so it can't be "." or "..".
 pub type JobId = Text
@@ -49,16 +50,16 @@ pub data Job is Row {
   arrived_revision: Int,
   arrived_at: Moment,
 
-  // The turn in which it last went back, and the one in which its present run stopped waiting.
+  // The turns in which its present run began, if that wasn't its arrival, and stopped waiting.
+  // Other modules read these through `wait`.
   requeued_revision: Int? = none,
-  left_revision: Int? = none,
-  left_at: Moment? = none,
+  exit: Exit = no_exit,
 
   started_at: Moment? = none,
   finished_at: Moment? = none,
   minutes: Minutes? = none,
   charged_revision: Int? = none,
-} where (left_revision is none) == (left_at is none)
+}
 
 pub fn Job.new(id: JobId, group_id: Int, figures: Figures, turn: Turn) -> Job {
   claim not result.urgent
@@ -70,6 +71,16 @@ pub fn Job.new(id: JobId, group_id: Int, figures: Figures, turn: Turn) -> Job {
     figures,
     arrived_revision: turn.revision,
     arrived_at: turn.at,
+  }
+}
+
+// Its present run's wait. Only the exit is stored as it is in a Wait, since a job's row already has
+// its arrival and its start.
+pub fn Job.wait(self) -> Wait {
+  Wait {
+    joined_revision: @requeued_revision else @arrived_revision,
+    exit: @exit,
+    ended_in_start: @started_at is not none,
   }
 }
 
@@ -95,8 +106,7 @@ pub fn Job.started(self, run: Run, turn: Turn) -> Job {
         Job {
           ..self,
           state: :running,
-          left_revision: turn.revision,
-          left_at: turn.at,
+          exit: Exit { revision: turn.revision, at: turn.at },
           started_at: turn.at,
         }
       }
@@ -134,8 +144,7 @@ pub fn Job.requeued(self, run: Run, turn: Turn) -> Job {
     state: :waiting,
     run: @run + 1,
     requeued_revision: turn.revision,
-    left_revision: none,
-    left_at: none,
+    exit: no_exit,
     started_at: none,
   }
 }
@@ -189,7 +198,7 @@ pub fn Job.check_not_ended(self) {
 
 fn Job.moved_to(self, state: State, turn: Turn) -> Job {
   if @state != :waiting { return Job { ..self, state } }
-  Job { ..self, state, left_revision: turn.revision, left_at: turn.at }
+  Job { ..self, state, exit: Exit(turn) }
 }
 
 // This is just before the job's own turn, which may have charged its minutes.

@@ -6,10 +6,11 @@ import server/db { Tx }
 import server/http { Created, SignedIn }
 import server/verbs { Verbs }
 import ./access { Caller, Scheduler }
-import ./group { Group, TooMuchHeld }
+import ./group { TooMuchHeld }
 import ./history
 import ./job { Figures, Job, JobId, JobView, Run }
 import ./timeline { Turn }
+import ./totals
 import ./usage { Charge, TooManyMinutes }
 
 // A job's id and run make each of these safe to repeat at any time, with no idempotency key.
@@ -91,10 +92,18 @@ fn start_job(scheduler: Scheduler, edit tx: Tx, id: JobId, reported: Reported) -
     result.started_at is not none or reported.is_before(result.run)
   }
 
+  claim after totals.move_hold(_, _, was, changed) returned _ { save(_, _, _, was, changed) called }
+
   turn = access.begin_write(edit tx, scheduler.caller)
   known = job.find(edit tx, id)
   started = known.started(reported.run_of(known), turn)
-  save_change(scheduler, edit tx, turn, known, started)
+
+  // Its hold is the last thing that a start can be refused for.
+  totals.move_hold(edit tx, turn, known, started) catch TooMuchHeld(_) {
+    fail error.conflict("The cluster would hold too many minutes.", code: "too_much_held")
+  }
+
+  save(scheduler, edit tx, turn, known, started)
   started.view()
 }
 
@@ -104,16 +113,31 @@ fn requeue_job(scheduler: Scheduler, edit tx: Tx, id: JobId, reported: Reported)
 
   turn = access.begin_write(edit tx, scheduler.caller)
   known = job.find(edit tx, id)
-  requeued = known.requeued(reported.run_of(known), turn)
-  save_change(scheduler, edit tx, turn, known, requeued)
+  run = reported.run_of(known)
+  requeued = known.requeued(run, turn)
+
+  // A requeue for an earlier run ends nothing.
+  if run == known.run { end_run(scheduler, edit tx, turn, known, requeued) }
   requeued.view()
+}
+
+// Ends the run's hold, keeps its wait, and puts the job back in the queue.
+fn end_run(scheduler: Scheduler, edit tx: Tx, turn: Turn, known: Job, requeued: Job) {
+  claim after totals.move_hold(_, _, was, changed) returned _ { save(_, _, _, was, changed) called }
+
+  totals.move_hold(edit tx, turn, known, requeued) catch TooMuchHeld(_) {
+    panic("a hold can always end")
+  }
+
+  history.keep_wait(edit tx, turn, known)
+  save(scheduler, edit tx, turn, known, requeued)
 }
 
 fn cancel_job(scheduler: Scheduler, edit tx: Tx, id: JobId) -> JobView {
   turn = access.begin_write(edit tx, scheduler.caller)
   known = job.find(edit tx, id)
   canceled = known.canceled(turn)
-  save_change(scheduler, edit tx, turn, known, canceled)
+  save(scheduler, edit tx, turn, known, canceled)
   canceled.view()
 }
 
@@ -145,6 +169,8 @@ fn Finish.charge(self, now: Moment) -> Charge {
 }
 
 fn finish_job(scheduler: Scheduler, edit tx: Tx, id: JobId, sent: Finish) -> JobView {
+  claim after totals.charge(_, _, was, changed, _) returned _ { save(_, _, _, was, changed) called }
+
   turn = access.begin_write(edit tx, scheduler.caller)
   charge = sent.charge(turn.at)
   known = find_or_add(scheduler, edit tx, turn, id, sent.group_id, Figures {})
@@ -158,56 +184,15 @@ fn finish_job(scheduler: Scheduler, edit tx: Tx, id: JobId, sent: Finish) -> Job
   }
 
   finished = known.finished(charge.minutes, sent.finished_at, turn)
-  save_change(scheduler, edit tx, turn, known, finished, charge)
+  totals.charge(edit tx, turn, known, finished, charge) catch TooManyMinutes(_) {
+    fail error.conflict("The cluster's total would be too large.", code: "too_many_minutes")
+  }
+
+  save(scheduler, edit tx, turn, known, finished)
   finished.view()
 }
 
-spec fn hold_was_saved(line: [Group], at: Int, gained: Int) -> Bool {
-  own_gained = if at == line.size - 1 { gained } else { 0 }
-  any group.save(_, _, was, saved) returned _ {
-    line.get(at) == was
-      and saved.holds() == (was.held_minutes + gained, was.own_held_minutes + own_gained)
-  }
-}
-
-// Every report's change goes through here, so that the job's history and groups keep in step.
-fn save_change(
-  scheduler: Scheduler,
-  edit tx: Tx,
-  turn: Turn,
-  known: Job,
-  changed: Job,
-  charge: Charge? = none,
-) {
-  // If the job's hold changes, its group and each one above it is saved with just that change.
-  spec gained = changed.held_minutes() - known.held_minutes()
-  claim before group.holding(_, change) { change == gained }
-  claim if succeeds and gained != 0 {
-    any group.lineage(_, id) returned line {
-      id == known.group_id and every at in 0..line.size { hold_was_saved(line, at, gained) }
-    }
-  }
-
+// This saves only the job's own row. The claims in main.stet see that its groups keep in step.
+fn save(scheduler: Scheduler, edit tx: Tx, turn: Turn, known: Job, changed: Job) {
   tx.save(access.jobs_to_change(scheduler, turn), known, changed)
-  if changed.run != known.run { history.keep_wait(edit tx, turn, known) }
-
-  hold_change = changed.held_minutes() - known.held_minutes()
-  if hold_change == 0 and charge is none { return }
-
-  lineage = group.lineage(edit tx, known.group_id)
-  var updated = group.holding(lineage, hold_change) catch TooMuchHeld(_) {
-    fail error.conflict("The cluster would hold too many minutes.", code: "too_much_held")
-  }
-
-  if charge is some(used) {
-    updated = group.charged(updated, used) catch TooManyMinutes(_) {
-      fail error.conflict("The cluster's total would be too large.", code: "too_many_minutes")
-    }
-  }
-
-  for at, was in lineage {
-    invariant every done in 0..at { hold_was_saved(lineage, done, gained) }
-
-    group.save(edit tx, turn, was, updated[at])
-  }
 }

@@ -1,7 +1,11 @@
 import keys
+import sql
 import tasks
 import time
 import server/scenarios { wait }
+import server/test_db
+import ./database
+import ./main
 import ./scene {
   add_group, add_person, admin, ask, cancel, cluster, faded_minutes_of, finish, held_by,
   is_conflict, launch, minutes_of, one_week, post_finish, post_job, post_report, requeue, submit,
@@ -375,6 +379,35 @@ test "impossible figures are refused, and leave no job behind" {
 
     expect admin().get("/jobs/a").status() == 404 and minutes_of([cluster]) == [0]
     finish("a", cluster, 10_000_000_000)
+  })
+}
+
+// One turn that leaves the cluster 5 minutes short of 10^14, which no single report could.
+const nearly_full: [Sql] = [
+  """
+    insert into job (id, group_id, state, arrived_revision, arrived_at)
+    values ('huge', 1, 'waiting', 1, now())
+    """,
+  """
+    with turn as (update timeline set revision = 2),
+    versions as (
+      insert into group_version
+      select id, parent_id, name, head_id, shares, own_shares, 0, 0, 0, 0, 0, 0, 2 from share_group),
+    charged as (update share_group set minutes = 99999999999995, own_minutes = 99999999999995)
+    update job set state = 'finished', left_revision = 2, left_at = now(), finished_at = now(),
+      minutes = 99999999999995, charged_revision = 2
+    """,
+]
+
+test "a finish that would take the cluster's total past 10^14 leaves its job running" {
+  test_db.run(main.main, database.Migrations.steps, inserts: nearly_full, () => {
+    submit("a", cluster, (10, 100))
+    launch("a")
+    expect is_conflict(post_finish("a", cluster, 6, Clock.now()), "too_many_minutes")
+    expect admin().get("/jobs/a").text_at("state") == "running" and held_by([cluster]) == [1000]
+
+    finish("a", cluster, 5)
+    expect minutes_of([cluster]) == [10.pow(14)] and held_by([cluster]) == [0]
   })
 }
 

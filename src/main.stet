@@ -19,6 +19,7 @@ import ./jobs
 import ./marks
 import ./queue
 import ./timeline
+import ./totals
 
 // ## Who may write
 // These cover every route, including any that's added later.
@@ -61,9 +62,19 @@ claim before group.save(_, _, was, changed) inside db.change {
   }
 }
 
-// Holds only change along with a job, and `save_change` claims that it keeps the two in step.
-claim never uses access.jobs_to_change except [jobs.find_or_add, jobs.save_change]
-claim never uses group.holding except [jobs.save_change]
+// Holds only change along with a job. `totals` claims that it moves just what it's given.
+claim never uses access.jobs_to_change except [jobs.find_or_add, jobs.save]
+claim never uses group.holding except [totals.move_hold, totals.charge]
+
+claim before jobs.save(_, _, _, known, changed) inside db.change {
+  changed.held_minutes() == known.held_minutes()
+    or totals.move_hold(_, _, known, changed) returned _
+    or totals.charge(_, _, known, changed, _) returned _
+}
+
+// Each of these claims that it goes on to save the job.
+claim never uses totals.move_hold except [jobs.start_job, jobs.end_run]
+claim never uses totals.charge except [jobs.finish_job]
 
 claim before group.save(_, _, was, changed) inside db.change {
   changed.holds() == was.holds() or any group.holding(line, _) returned held {
@@ -96,9 +107,7 @@ claim before marks.save(_, _, known, marked) inside db.change {
   marked == Job { ..known, urgent: marked.urgent }
 }
 
-claim before jobs.save_change(_, _, _, known, changed, _) inside db.change {
-  changed.urgent == known.urgent
-}
+claim before jobs.save(_, _, _, known, changed) inside db.change { changed.urgent == known.urgent }
 
 spec fn caller_manages(lineage: [Group]) -> Bool {
   any access.check_manages(caller, _) returned _ { access.manages(caller, lineage) }

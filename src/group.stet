@@ -3,12 +3,10 @@ import error
 import sql { Row }
 import server/db { Tx }
 import ./access
+import ./names { Name }
 import ./standing { Shares, Standing }
 import ./timeline { Turn }
 import ./usage { Charge, Held, Minutes, Ticks, Usage, Week }
-
-// A stored name, which may be from before the stricter rule in names.stet.
-pub type Name = Text where 1 <= it.char_count() <= 100 and not it.is_blank()
 
 pub data Group is Row {
   id: Int,  // A later group has a higher id.

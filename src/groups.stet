@@ -9,8 +9,8 @@ import server/owned
 import server/row
 import server/verbs { Verbs }
 import ./access { Caller }
-import ./group { Group, Name }
-import ./names { NewName }
+import ./group { Group }
+import ./names { Name, NewName }
 import ./standing { Shares }
 import ./timeline { Turn }
 import ./usage { Week }
@@ -115,7 +115,7 @@ fn change_group(caller: SignedIn<Caller>, edit tx: Tx, id: Int, patch: http.Patc
     own_shares: current.own_shares,
   })
 
-  if name != current.name { names.check_new(name) }
+  names.check_change(current.name, name)
 
   // A head divides the group's share, but doesn't decide how large it is, or who holds it.
   if shares != current.shares or head_id != current.head_id { access.check_manages(caller, above) }

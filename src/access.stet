@@ -139,19 +139,23 @@ pub fn jobs_to_change(_: Scheduler, _: Turn) -> sql.Writable<Jobs, sql.Everyone>
 // A head needs no role to mark a job. The claims in main.stet say what may be saved through this.
 pub fn jobs_to_mark(_: Turn) -> sql.Writable<Jobs, sql.Everyone> { Jobs.rows() }
 
-pub type Waits {}
-Waits is tables.Shared { name = "earlier_wait" }
+pub type EarlierWaits {}
+EarlierWaits is tables.Shared { name = "earlier_wait" }
 
-pub fn waits() -> sql.Rows<Waits> { Waits.rows().read_only() }
+pub fn earlier_waits() -> sql.Rows<EarlierWaits> { EarlierWaits.rows().read_only() }
 
-pub fn waits_to_add(_: Turn) -> sql.Writable<Waits, sql.Everyone> { Waits.rows() }
+pub fn earlier_waits_to_add(_: Turn) -> sql.Writable<EarlierWaits, sql.Everyone> {
+  EarlierWaits.rows()
+}
 
-pub type Marks {}
-Marks is tables.Shared { name = "earlier_mark" }
+pub type EarlierMarks {}
+EarlierMarks is tables.Shared { name = "earlier_mark" }
 
-pub fn marks() -> sql.Rows<Marks> { Marks.rows().read_only() }
+pub fn earlier_marks() -> sql.Rows<EarlierMarks> { EarlierMarks.rows().read_only() }
 
-pub fn marks_to_add(_: Turn) -> sql.Writable<Marks, sql.Everyone> { Marks.rows() }
+pub fn earlier_marks_to_add(_: Turn) -> sql.Writable<EarlierMarks, sql.Everyone> {
+  EarlierMarks.rows()
+}
 
 pub type QueueNotes {}
 QueueNotes is tables.Shared { name = "queue_note" }

@@ -8,6 +8,7 @@ import server/http { Created, SignedIn }
 import server/owned
 import server/verbs { Verbs }
 import ./access { Administrator, Caller, Role }
+import ./added { Added }
 import ./names { NewName }
 
 pub fn add_routes(edit router: http.Router<Caller>) {
@@ -25,7 +26,6 @@ fn list_accounts(_: SignedIn<Caller>, paging: owned.Wanted<1000>) -> Page<Accoun
 }
 
 data NewAccount is Json { name: NewName, role: Role }
-data Added is Json, Row { id: Int }
 
 fn add_account(admin: Administrator, edit tx: Tx, new: NewAccount) -> Created<Added> {
   turn = access.begin_write(edit tx, http.caller_of_staff(admin))

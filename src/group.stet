@@ -57,7 +57,7 @@ pub spec fn Group.without_holds(self) -> Group {
 
 spec fn has_room(line: [Group], charge: Charge) -> Bool {
   every was in line {
-    max(was.total.minutes, was.own_minutes) + charge.minutes <= usage.max_minutes
+    max(was.total.minutes, was.own_minutes) + charge.minutes <= usage.max_total_minutes
   }
 }
 

@@ -2,13 +2,13 @@
 import error
 import json { Json }
 import settings
-import sql { Row }
 import server/db { Page, Tx }
 import server/http { Created, SignedIn }
 import server/owned
 import server/row
 import server/verbs { Verbs }
 import ./access { Caller }
+import ./added { Added }
 import ./group { Group }
 import ./names { Name, NewName }
 import ./standing { Shares }
@@ -78,8 +78,6 @@ pub data NewGroup is Json {
   own_shares: Shares = 1,
   head_id: Int? = none,
 }
-
-data Added is Json, Row { id: Int }
 
 fn create_group(caller: SignedIn<Caller>, edit tx: Tx, new: NewGroup) -> Created<Added> {
   turn = access.begin_write(edit tx, caller)

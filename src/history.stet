@@ -17,7 +17,8 @@ pub fn keep_wait(edit tx: Tx, turn: Turn, known: Job) {
   // the turn that the next begins, so there's no queue without the job, and no start to explain.
   if wait.exit == no_exit { wait.exit = Exit(turn) }
 
-  tx.insert(access.waits_to_add(turn), EarlierWait { job_id: known.id, run: known.run, wait })
+  kept = EarlierWait { job_id: known.id, run: known.run, wait }
+  tx.insert(access.earlier_waits_to_add(turn), kept)
 }
 
 // A job and all of its waits, oldest first.
@@ -48,7 +49,7 @@ pub fn of(edit tx: Tx, known: Job) -> History {
   var waits = List<Wait>()
   if known.run > 1 {
     waits = tx.all<Wait>("""
-      select joined_revision, left_revision, left_at, ended_in_start from {access.waits()}
+      select joined_revision, left_revision, left_at, ended_in_start from {access.earlier_waits()}
       where job_id = {known.id} order by run
       """)
   }

@@ -20,15 +20,15 @@ fn is_job_id(text: Str) -> Bool {
 }
 
 // That's a million processors for a week.
-pub const max_minutes = 10_000_000_000
+pub const max_minutes_per_job = 10_000_000_000
 
-pub type Figure = Int where 1 <= it <= max_minutes
+pub type Figure = Int where 1 <= it <= max_minutes_per_job
 
 // What a job asked for when it was submitted.
 pub data Figures is Json, Row { processors: Figure? = none, time_limit_minutes: Figure? = none }
   where (processors is none) == (time_limit_minutes is none),
     "must have both processors and time_limit_minutes, or neither",
-    i128(processors else 0) * (time_limit_minutes else 0) <= max_minutes,
+    i128(processors else 0) * (time_limit_minutes else 0) <= max_minutes_per_job,
     "processors times time_limit_minutes must be 10000000000 at most"
 
 pub type State = waiting | running | canceled | finished

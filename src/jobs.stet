@@ -142,7 +142,7 @@ fn cancel_job(scheduler: Scheduler, edit tx: Tx, id: JobId) -> JobView {
 }
 
 // A charge is final, so a wild figure is better refused.
-type JobMinutes = Int where 0 <= it <= job.max_minutes
+type JobMinutes = Int where 0 <= it <= job.max_minutes_per_job
 
 data Finish is Json { group_id: Int, processor_minutes: JobMinutes, finished_at: Moment }
 

@@ -40,11 +40,12 @@ claim never uses access.groups_to_change except [group.save, groups.insert_group
 
 // Only an administrator or the head of a group above it changes a group's shares or its head. Its
 // own head may also change its name and `own_shares`. Those rights are read in the write's own
-// turn, so a head who has just been replaced has none.
+// turn, so a head who has just been replaced has none. A save that keeps all four of those terms
+// changes only use or holds, which the next claims cover.
 claim before group.save(_, _, was, changed) inside db.change {
   keeps_grant = changed.shares == was.shares and changed.head_id == was.head_id
-  is_only_use = keeps_grant and changed.name == was.name and changed.own_shares == was.own_shares
-  is_only_use
+  keeps_terms = keeps_grant and changed.name == was.name and changed.own_shares == was.own_shares
+  keeps_terms
     or (timeline.take_turn returned _ and after timeline.take_turn(_, _) returned _ {
       any group.lineage(_, _) returned line {
         line.last() == was

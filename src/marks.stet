@@ -31,14 +31,14 @@ data EarlierMark is Row { job_id: Text, urgent: Bool, replaced_revision: Int }
 // Every change to a mark goes through here, so that an earlier queue can still be explained.
 fn save(edit tx: Tx, turn: Turn, known: Job, marked: Job) {
   kept = EarlierMark { job_id: known.id, urgent: known.urgent, replaced_revision: turn.revision }
-  tx.insert(access.marks_to_add(turn), kept)
+  tx.insert(access.earlier_marks_to_add(turn), kept)
   tx.save(access.jobs_to_mark(turn), known, marked)
 }
 
 // True if the job was urgent as that revision left it.
 pub fn was_urgent(edit tx: Tx, known: Job, revision: Int) -> Bool {
   replaced = tx.one<Bool>("""
-    select urgent from {access.marks()}
+    select urgent from {access.earlier_marks()}
     where job_id = {known.id} and replaced_revision > {revision}
     order by replaced_revision limit 1
     """)

@@ -5,7 +5,7 @@ test "a large group may use more than a small one, and still beat it" {
 }
 
 test "one tick decides, even between the largest figures" {
-  most = usage.max_minutes * usage.ticks_per_minute
+  most = usage.max_total_minutes * usage.ticks_per_minute
   lighter = Standing {
     ticks: most - 1,
     held_minutes: each(0, usage.max_held),

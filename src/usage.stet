@@ -2,9 +2,9 @@
 import sql { Row }
 
 // A million processors take 190 years to use this many.
-pub const max_minutes = 100_000_000_000_000
+pub const max_total_minutes = 100_000_000_000_000
 
-pub type Minutes = Int where 0 <= it <= max_minutes
+pub type Minutes = Int where 0 <= it <= max_total_minutes
 
 // A running job holds the minutes that it asked for. They never fade.
 pub const max_held = 10_000_000_000_000
@@ -14,7 +14,7 @@ pub type Held = Int where 0 <= it <= max_held
 // Faded use is counted in ticks of about a millisecond, so that it's compared as whole numbers.
 pub const ticks_per_minute = 65_536
 
-pub type Ticks = Int where 0 <= it <= max_minutes * ticks_per_minute
+pub type Ticks = Int where 0 <= it <= max_total_minutes * ticks_per_minute
 
 // Weeks are counted from Monday 1970-01-05. This range has room for any Moment.
 pub type Week = Int where -1_000_000 <= it <= 1_000_000
@@ -75,7 +75,7 @@ pub data TooManyMinutes {}
 
 // A job that's posted late has already faded.
 pub fn Usage.plus(self, charge: Charge) -> Usage {
-  claim fails == (@minutes + charge.minutes > max_minutes)
+  claim fails == (@minutes + charge.minutes > max_total_minutes)
   claim if succeeds { result.minutes == @minutes + charge.minutes }
 
   // A job counts in full in its own week.

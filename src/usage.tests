@@ -15,7 +15,7 @@ test "a job's weight halves each week, and its minutes stay" {
 }
 
 test "the largest total fits, and fades to nothing" {
-  full = unused.plus(Charge { minutes: max_minutes, week: 0 })
+  full = unused.plus(Charge { minutes: max_total_minutes, week: 0 })
   expect full.ticks_in(62) == 1 and full.ticks_in(63) == 0
   expect full.plus(Charge { minutes: 1, week: 0 }) fails TooManyMinutes {}
 }

@@ -150,11 +150,10 @@ data Finish is Json { group_id: Int, processor_minutes: JobMinutes, finished_at:
 const max_clock_skew = 5m
 
 fn Finish.charge(self, now: Moment) -> Charge {
-  // No later reader can then be in an earlier week than the use that it reads.
-  claim if succeeds { result.week <= usage.week_of(now) }
   claim if succeeds { result.minutes == @processor_minutes }
 
-  // A job is charged to the week that it finished in, so it never starts to fade early.
+  // A job is charged to the week that it finished in, or to the present one if that's earlier. So
+  // no later reader can be in an earlier week than the use that it reads.
   claim if succeeds {
     result.week == min(usage.week_of(@finished_at), usage.week_of(now))
   }

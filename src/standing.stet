@@ -35,9 +35,6 @@ pub fn Standing.beats(self, other: Standing) -> Bool {
   // A tie goes to more shares.
   claim if @load() * other.shares == other.load() * @shares { result == (@shares > other.shares) }
 
-  // Nobody loses to a sibling that has used more with no more shares.
-  claim if @load() > other.load() and @shares <= other.shares { not result }
-
   match ground(self, other) {
     :less_use_per_share => @weighed_against(other) < other.weighed_against(self)
     :more_shares => @shares > other.shares

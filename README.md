@@ -1,20 +1,23 @@
 # Cluster Fair Share Tree
 
-An HTTP service on Postgres that ranks a cluster's waiting jobs by comparing use with entitlement at every level of a tree of groups.
+This service decides which of a computing cluster's waiting jobs should start next, and can tell a researcher why somebody else's job went first. It speaks HTTP, and keeps its data in Postgres.
 
-It walks down from the whole cluster, and among siblings takes first the one with the fewest faded plus held minutes per share. *Faded minutes* are its finished jobs' processor minutes, halved each Monday. *Held minutes* are what its running jobs asked for: each one's processors times its time limit. Of one group's own jobs, those that a head has marked *urgent* go first, and each kind goes oldest first. For any two jobs, it names the level that separated them, even after they've run. NOTES.md has the finer rules.
+Administrators divide the cluster into shares among groups, such as faculties, and each group's head subdivides theirs to any depth. The cluster's scheduler reports each job as it's submitted, started and finished, and asks the service for the queue.
+
+To order the queue, the service walks down from the whole cluster, and among siblings takes first the one with the fewest faded plus held minutes per share. *Faded minutes* are a group's finished jobs' processor minutes, halved each Monday. *Held minutes* are what its running jobs asked for: each one's processors times its time limit. Of one group's own jobs, those that a head has marked *urgent* go first, and each kind goes oldest first. For any two jobs, the service names the level that separated them, even after they've run. NOTES.md has the finer rules.
 
 ## Running it
 
-Build it with `stet build`, and give it an empty database on Postgres 14 or later:
+Paste this into a shell in the project's folder. It builds the service, starts it on a scratch database, and waits until it's listening. If DATABASE_URL is set, it uses that database instead, which should be empty. It needs Stet, Postgres, openssl and curl 7.82 or later.
 
-    export DATABASE_URL=postgres://user:password@localhost/fairshare
+    stet build
     export ADMIN_TOKEN=$(openssl rand -hex 16)
-    tmp/main &
+    DATA=$(mktemp -d) kit/bin/with-database tmp/main > server.log 2>&1 &
+    curl -fs --retry 60 --retry-delay 1 --retry-all-errors -o /dev/null 127.0.0.1:8080/healthz
 
-It listens on `HOST` and `PORT`, or else 127.0.0.1:8080. Several copies may share a database. `GROUPS_PER_HEAD` is how many groups one head may create, and is 1,000 if it isn't set.
+Then divide the cluster between two faculties, report a job that Science has finished, and submit one for each. The last two requests ask for the queue, and for the reason behind its order.
 
-    api() { path=$1; shift; curl -s "127.0.0.1:8080$path" -H "Authorization: Bearer $ADMIN_TOKEN" "$@"; echo; }
+    api() { route=$1; shift; curl -sS "127.0.0.1:8080$route" -H "Authorization: Bearer $ADMIN_TOKEN" "$@"; echo; }
     api /groups --json '{"parent_id": 1, "name": "Science", "shares": 60}'
     api /groups --json '{"parent_id": 1, "name": "Arts", "shares": 40}'
     api /jobs/100/finish --json '{"group_id": 2, "processor_minutes": 900, "finished_at": "'$(date -u +%FT%TZ)'"}'
@@ -23,17 +26,29 @@ It listens on `HOST` and `PORT`, or else 127.0.0.1:8080. Several copies may shar
     api /queue
     api '/comparison?a=101&b=102'
 
-The last reply's `explanation` is:
+The queue has job 102 and then job 101, and the last reply's `explanation` is:
 
 > Job 102 ranked ahead of job 101 at level 1, within Cluster: Arts (0.00 faded minutes on 40 shares) had used less per share than Science (900.00 faded minutes on 60 shares).
 
+Stop the service with `kill $!`.
+
 ### For an administrator
 
+To run the service for real, give it an empty database on Postgres 14 or later, and start `tmp/main` with these variables set. Several copies may share a database.
+
+| Variable | What it sets |
+|-|-|
+| `DATABASE_URL` | The database, as in `postgres://user:password@localhost/fairshare` |
+| `ADMIN_TOKEN` | The first administrator's token, of at least 16 bytes |
+| `HOST`, `PORT` | Where it listens, which is 127.0.0.1:8080 if they aren't set |
+| `GROUPS_PER_HEAD` | How many groups one head may create, which is 1,000 if it isn't set |
+
+- **A finish can't be corrected.** Posting it again with other figures gets 409, so wrong minutes stay in the totals, and count against the job's group and all those above it until they fade.
+- **Replacing a head or an administrator doesn't end the headships and accounts that they gave out,** even to themselves. Look through `GET /groups` and `GET /accounts`, and change those heads and replace those tokens too.
+- **Restoring a backup brings back the tokens that have been replaced since,** so replace them again. New groups can also take the ids of groups that were lost, and be charged for their jobs, so check the ids that the scheduler uses.
 - **Keep the database's clock from running far ahead.** After one write, the service's time stays there until the clock catches up, and finished jobs count as posted that late. If it's a year ahead, they weigh nothing for most of that year, and the queue goes by holds and shares alone.
 - **A lower `GROUPS_PER_HEAD` bounds how much one head's nesting can slow everyone.** All writes wait while a job is charged or its hold changes, at about 0.4 ms a level. So at the bottom of 1,000 nested groups, each start, requeue or finish can hold them up for 0.4 s.
-- **To upgrade from a build without holds, stop all of its copies first.** It won't start on that database again. The jobs that are there have no figures, and are in run 1.
-- **Upgrade every copy before heads mark jobs.** A build without marks still runs on the database, and keeps the marks, but its queues and comparisons ignore them.
-- **Upgrade every copy from a build that refuses a waiting job's requeue.** Such a build still runs on the database, but its queues can contradict their explanations at Monday midnight, and it gives 500 for a comparison of a job whose requeue overtook its start. Have the scheduler give `?run=` first.
+- **To upgrade, have the scheduler give `?run=`, and stop every copy of the old build before you start the new one.** A build from before holds won't start on the database again, and the jobs that it left have no figures and are in run 1. Later builds still run beside the new one, but can give wrong answers. One from before marks keeps them, but ignores them in its queues and comparisons. One that refuses a waiting job's requeue can contradict its own queue at Monday midnight, and gives 500 for a comparison of a job whose requeue overtook its start.
 
 ### For a scheduler
 
@@ -47,7 +62,7 @@ The last reply's `explanation` is:
 
 ## Routes
 
-Each takes a bearer token, apart from `GET /healthz`. Anyone who has one may read, and administrators may do everything. Group 1 is the whole cluster. A `?` marks a field that may be left out.
+Each route takes a bearer token, apart from `GET /healthz`. Anyone who has one may read, and administrators may do everything. Group 1 is the whole cluster. A `?` marks a field that may be left out.
 
 | Route | Who | What it takes or gives |
 |-|-|-|

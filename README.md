@@ -97,91 +97,86 @@ A comparison is about the last queue that had both jobs, in any of their runs. S
 
 ## What's proved
 
-A proof can't see what a SQL statement does, so each of these starts from the rows that were read, and ends at a reply's fields or the rows to be saved. They hold for every tree and all figures, in calls that return. None of them rules out a panic, which would fail its request with 500.
+These hold for every tree and all figures, within the limits at the end of this section. `stet prove --list-claims` lists the claims behind them.
 
-Below, a *line* is a group and all those above it, from the whole cluster down. A *wait* is one stretch that a job spent in the queue. Writes happen one at a time, each in its *turn*.
+**The queue is fair.**
 
-**The queue** (`Ranking.queue`, against the order in src/fair_order.stet)
-
-- It has each waiting job that was read, once, and nothing else.
+- It has each waiting job once, and nothing else.
 - If a group outranks its sibling, all of its jobs are ahead of all of the sibling's. A group's own jobs count as a sibling of its subgroups, with their own use and holds, and its `own_shares`.
 - Of two siblings, the one with fewer faded plus held minutes per share outranks the other, with no rounding in the comparison. A tie goes to more shares, and then to the older.
 - Of one group's own jobs, the urgent ones come first, and each kind goes oldest first.
-- A mark never moves a job past one of another group, even its group's parent or a subgroup.
+
+**Nobody gets ahead of another group by creating subgroups or marking jobs.**
+
 - If a group's jobs are behind a sibling's, adding subgroups and waiting jobs leaves all of them behind, including the new ones.
+- A running or finished job costs a group the same standing wherever beneath it the job is.
+- A mark never moves a job past one of another group, even its group's parent or a subgroup. It changes nothing else about the job, and nothing about any group.
 
-**A comparison** (`Occasion.new`, `Comparison.new` and `ranking.separate`)
+**A comparison tells the truth about the queue.**
 
-- Among the waits that were read for the two jobs, however many, it picks the last point at which both were waiting, and its time. It says `never_waited_together` exactly when there's no such point. That `as_of` is this time, or that of a later queue which showed both as one was leaving, is only tested.
-- Its `level`, `ahead` and `reason`, and each side's group, shares, faded use and held minutes, are true of the groups that were read for that point. That it uses each job's right group and age, and the mark that the job had then, is only tested (`as_waiting`).
-- `started_out_of_turn` is true exactly when the job that was behind ended its wait at that point, by starting.
-- It puts the same job ahead as the whole queue does, given the same groups, marks and week, though it needs only the groups above its two jobs.
+- It's about the last point at which both jobs were waiting, however often either has gone back. It says `never_waited_together` exactly when there's no such point.
+- Its `level`, `ahead` and `reason`, and each side's group, shares, faded use and held minutes, are true of the groups at that point, in the week of its `as_of`.
+- It puts the same job ahead as the whole queue does, given the same groups, marks and week.
+- `started_out_of_turn` is true exactly when the job that was behind left the queue at that point, by starting.
 
-**A charge** (`Finish.charge`, `group.charged` and src/usage.stet)
+**Minutes are counted exactly.**
 
-- It adds exactly the job's minutes to the total of each group in the line that it's given, and to the own use of just the last. It changes nothing but their use.
-- A job costs a group the same standing wherever beneath it the job ran.
-- A job's week is that of its `finished_at`, or the present week if that's earlier.
-- A job that's posted in the week it finished counts in full, and a late one adds what it would have faded to. Faded use halves each Monday at 00:00 UTC, rounded down.
-
-**A hold** (src/job.stet, `group.holding` and `jobs.save_change`)
-
+- A charge adds exactly the job's minutes to the total of its group and of each one above it, and to the own use of just its group. It changes nothing but their use, and nothing but a charge changes that.
+- A job is charged to the week of its `finished_at`, or to the present week if that's earlier. It counts in full in that week, and one that's posted late adds what it would have faded to. Faded use halves each Monday at 00:00 UTC, rounded down.
 - A running job holds its processors times its time limit. Any other job, or one with no figures, holds nothing.
-- When a change to a job alters its hold, each group in the line that was read for it is saved with exactly that difference, and just the last one's own holds change. No route changes a group's holds in any other way.
-- `group.holding` refuses a change exactly when a group would hold more than 10^13, so it never refuses to end a hold.
-- A running job costs a group the same standing wherever beneath it the job is.
+- When a job's hold changes, its group and each one above it is saved with exactly that difference, and just its group's own holds change. No route changes a group's holds in any other way.
+- A hold is refused exactly when a group would hold more than 10^13 minutes, so one can always end.
 
-**A submission** (`jobs.submit_job`)
+**A scheduler's reports may be late, repeated or crossed.**
 
-- One that gets 201 returns a waiting or running job, with the group and figures that were sent.
-
-**A run** (`Job.started`, `Job.requeued` and their routes)
-
-- A start or a requeue for an earlier run leaves the job as it is, and so does a second start in one run. One for a later run is refused.
-- Otherwise a start is accepted exactly when the job is waiting, and a requeue exactly when it's waiting or running.
-- A requeue leaves the job waiting in its next run, with no `started_at`, and with the same age and minutes.
-- Those two functions accept a waiting job's start and requeue in either order, and leave it waiting in its next run. Repeats of them change nothing.
+- A submission that gets 201 returns a waiting or running job, with the group and figures that were sent.
+- A start or a requeue for an earlier run leaves the job as it is, and so does a second start in one run. One for a later run is refused. Otherwise a job's state allows a start exactly when it's waiting, and a requeue exactly when it's waiting or running.
+- A requeue leaves the job waiting in its next run, with no `started_at`, and with the same age and minutes. A waiting job's start and requeue come to that in either order, and repeats of them change nothing.
 - Unless it names an earlier run, a start that gets 200 returns a job whose present run has started, and a requeue that gets 200 returns a waiting one.
 
-**Who may change a group** (the top of src/main.stet, for every route)
+**Only the right people change a group or a mark.** This covers every route, including any that's added later. Writes happen one at a time, each in its *turn*.
 
 - A change to a group's shares or head is saved only for an administrator or the head of a group above it.
-- A change to its name or `own_shares`, or a new subgroup, is saved only for those people or its own head.
-- The heads are read after the write has taken its turn, in the same transaction.
-- A change to a group's use is saved only if `group.charged` made it. That this was given a finished job's charge is only tested.
+- A change to its name or `own_shares`, a new subgroup, or a mark on one of its jobs is saved only for those people or its own head.
+- A job's state allows a mark exactly when it's waiting or running. Starting, requeuing, canceling or finishing a job saves it with the mark that it had.
+- The heads, and a job that's being marked, are read in the write's own turn. A write to an account, a group or a job also has its caller's token checked again in that turn.
 
-**A mark** (the top of src/main.stet, and `Job.marked`)
+### The limits of the proofs
 
-- A mark is saved only for an administrator, or the head of the job's group or of one above it. The job and the heads are read after the write has taken its turn.
-- Starting, requeuing, canceling or finishing a job saves it with the mark that it had.
-- Marking changes nothing else about a job, and writes to no group.
-- `Job.marked` accepts a mark exactly when the job is waiting or running.
-
-No claim covers the step that looks a job up and adds it if it's new (`jobs.find_or_add`), which submissions and finishes both take. So it's only tested that a new job is saved as not urgent, and that this step leaves a known job's mark and hold alone.
-
-**Shutting someone out** (the top of src/main.stet, for every route)
-
-- A write to an account, a group or a job first takes its turn, and then calls the check of its caller's token. That the check refuses a replaced token is only tested.
-
-The rules about who may write rely on src/access.stet to identify the caller, and to have no way to write to accounts, groups or jobs but its three `_to_change` functions and `jobs_to_mark`. They also rely on `group.save`, `marks.save` and `jobs.save_change` to write just what they're given.
+- A proof can't see what a SQL statement does. So each one starts from the rows that were read, and ends at a reply's fields or the rows to be saved. It takes on trust that src/access.stet has no way to write to accounts, groups or jobs but its three `_to_change` functions and `jobs_to_mark`, and that the `save` functions for groups, jobs and marks write just what they're given.
+- The rules about who may write rely on src/access.stet to identify the caller.
+- A proof is about calls that return. None of them rules out a panic, which would fail its request with 500.
+- The rules of the queue, comparisons, charges and job states are proved of the functions that decide them. That the routes give those functions the right values is only tested, and a route may refuse a request for reasons of its own.
+- No claim covers the step that looks a job up and adds it if it's new, which submissions and finishes both take.
 
 ## What's checked at run time
 
 - At every commit, Postgres checks that a changed group's minutes are its own plus its subgroups', that its own have grown by exactly the job that finished, and that no finished job is changed or deleted.
 - It also checks that a changed group's held minutes are its own plus its subgroups', and that when a job is changed, its group's own holds change by exactly as much as the job's did.
-- Each comparison checks that a job has as many waits as runs, and that they're in order.
+- Each comparison checks that a job has one stretch of waiting for each of its runs, and that they're in order.
 - Each queue and comparison checks that its groups and jobs came oldest first, and that no job's group or group's parent is missing.
-- Each line of groups that's read for a charge, a permission or a comparison is checked to run unbroken from the whole cluster down to its group.
+- Whenever a group is read with those above it, for a charge, a permission or a comparison, they're checked to run unbroken from the whole cluster down to it.
 
 ## What's only tested
 
-- Loading and saving rows, including a group's earlier versions and a job's waits and earlier marks, and the routes' passing them to the proved functions. Random histories are compared with a plain model: each queue, the totals, the holds, and each comparison's winner, reason, level, figures and `started_out_of_turn`, even after its jobs have left the queue, gone back or been marked again.
-- The words of each `explanation` and that its figures bear it out, the time that's picked for jobs that never waited together, showing faded use as minutes, and the queue's `limit`.
-- Submitting, canceling and finishing a job, which figures a submission may have, which bodies a mark may have, and which names are allowed. That a reused id gets `job_ended`, and a report with no run gets `run_needed`.
-- That a requeue which overtakes its start changes no explanation.
-- That a job which is leaving at Monday midnight is explained by the last queue that was given with it, even by another copy.
-- That a database from before holds and runs, from before marks, or with names that are now refused, keeps its queue, totals and comparisons.
-- Signing in, who may report jobs and manage accounts, and that a change which is allowed is accepted.
-- That writes take turns. A job is charged once, and each of its holds begins and ends once, despite repeats, races, crashes and lost replies, and with two copies running. A head who is being replaced changes shares or marks a job before that, or not at all, and likewise for a write whose token is being replaced.
-- That time stands still if the clock is set back.
-- Size. On four cores, with 20,000 groups, a queue of 200,000 jobs took 0.6 s and one of a million about 3 s. Finishing a faculty's job took about 20 ms, and one 10,000 levels down 4 to 5 s. Starting or requeuing a job that has figures takes about as long. Writes take turns, so others wait for that. A comparison reads all of both jobs' waits, which took 0.2 s for 100,000 runs each. Marking a job 10,000 levels down took 50 ms, and a comparison reads one of a job's earlier marks, however many it has. Reading a line of groups takes a few rows a level. slow/long_queue.sh, which is run by hand, tries two million jobs with the longest ids, in about 1 GB of memory.
+Tests run the whole service on Postgres, and compare random histories with a plain model. That covers each queue, the totals, the holds, and each comparison's winner, reason, level, figures and `started_out_of_turn`, even after its jobs have left the queue, gone back or been marked again. These have tests and no proof:
+
+- **Rows are loaded and saved correctly,** including a group's earlier versions and a job's earlier waits and marks. A database from before holds and runs, from before marks, or with names that are now refused keeps its queue, totals and comparisons.
+- **Writes take turns.** A job is charged once, and each of its holds begins and ends once, despite repeats, races, crashes and lost replies, and with two copies running. A head who is being replaced changes shares or marks a job before that, or not at all, and likewise for a write whose token is being replaced.
+- **A comparison is given the right facts:** each job's group and age, and the mark that it had then. A requeue that overtakes its start changes no explanation.
+- **A comparison has the right time.** Its `as_of` is when the two jobs last waited together, or when the later one arrived if they never did. A job that's leaving at Monday midnight is explained by the last queue that was given with it, even by another copy. Time stands still if the clock is set back.
+- **Replies read correctly.** That covers the words of each `explanation` and that its figures bear it out, showing faded use as minutes, pages, and the queue's `limit`.
+- **Jobs are submitted, canceled and finished as described above.** The charge that's made is the finished job's. A new job isn't urgent, and submitting or finishing a known one doesn't disturb its mark or hold as it's looked up. A reused id gets `job_ended`, and a report with no run gets `run_needed`.
+- **Bad input is refused,** in a job's figures, a mark's body, a name or a setting.
+- **Callers have the rights that they should.** Signing in works, a replaced token is refused, only the right roles report jobs and manage accounts, and a change that's allowed is accepted.
+
+`stet test --scripts` runs the tests, along with the scripts in test/ that try the built program.
+
+### Size
+
+These were measured on four cores, with 20,000 groups.
+
+- A queue of 200,000 jobs took 0.6 s, and one of a million about 3 s. slow/long_queue.sh, which is run by hand, tries two million jobs with the longest ids, in about 1 GB of memory.
+- Finishing a faculty's job took about 20 ms, and one 10,000 levels down 4 to 5 s. Starting or requeuing a job that has figures takes about as long, and other writes wait for it.
+- Marking a job 10,000 levels down took 50 ms. Reading the groups above a job takes a few rows a level.
+- A comparison of two jobs with 100,000 runs each took 0.2 s. It reads all of their waits, but just one of a job's earlier marks, however many it has.
